@@ -1,0 +1,92 @@
+// Repeat cycles: which ones there are, as whole numbers.
+
+// Floats count exactly up to here, so a count converts to one and back without loss.
+pub const max_count = 1 << 53
+
+pub type Count = Int where 1 <= it <= max_count
+
+// The ground track repeats after this many orbits, which take this many of the planet's days.
+pub type Cycle { pub readonly orbits: Count, pub readonly days: Count }
+  claim in_lowest_terms(@orbits, @days)
+
+pub spec fn in_lowest_terms(orbits: Int, days: Int) -> Bool {
+  every factor in 2..=days { orbits % factor != 0 or days % factor != 0 }
+}
+
+// Returns none if the pair only goes round a shorter cycle several times.
+pub fn Cycle.of(orbits: Count, days: Count) -> Cycle? {
+  claim (result is not none) == in_lowest_terms(orbits, days)
+  claim if result is some(cycle) { cycle.orbits == orbits and cycle.days == days }
+
+  if orbits.gcd(days) == 1 { Cycle { orbits, days } } else { none }
+}
+
+pub fn Cycle.orbits_per_day(self) -> F64 { F64(@orbits) / F64(@days) }
+
+Cycle is Shown {
+  fn text(self) -> Text { "{@orbits}/{@days}" }
+}
+
+// The paces that an altitude range allows, in orbits per day.
+pub data Paces { slowest: F64, fastest: F64 }
+
+// The two ends of the range of whole orbits that fit in so many days.
+pub fn Paces.fewest_orbits(self, days: Count) -> Count {
+  max((@slowest * F64(days)).ceil(), 1.0).to_int(1, max_count) else panic("too many orbits")
+}
+
+pub fn Paces.most_orbits(self, days: Count) -> Int {
+  claim 0 <= result <= max_count
+
+  (@fastest * F64(days)).floor().to_int(0, max_count) else panic("too many orbits")
+}
+
+pub spec fn fits(paces: Paces, max_days: Count, cycle: Cycle) -> Bool {
+  cycle.days <= max_days
+    and paces.fewest_orbits(cycle.days) <= cycle.orbits <= paces.most_orbits(cycle.days)
+}
+
+// Lists the cycles of at most `max_days` whose pace is in the range, shortest first.
+pub fn candidates(paces: Paces, max_days: Count) -> List<Cycle> {
+  claim result.all_distinct(cycle => cycle)
+  claim every cycle in result { fits(paces, max_days, cycle) }
+  claim every cycle: Cycle {
+    if fits(paces, max_days, cycle) { result.has(cycle) }
+  }
+
+  var found = List<Cycle>()
+  for days in 1..max_days + 1 {
+    invariant found.all_distinct(cycle => cycle)
+    invariant every cycle in found { cycle.days < days and fits(paces, max_days, cycle) }
+    invariant every cycle: Cycle {
+      if cycle.days < days and fits(paces, max_days, cycle) { found.has(cycle) }
+    }
+
+    found.append(lasting(days, paces.fewest_orbits(days), paces.most_orbits(days)))
+  }
+
+  found
+}
+
+// Lists the cycles of exactly so many days, with `fewest` to `most` orbits.
+fn lasting(days: Count, fewest: Count, most: Int) -> List<Cycle> {
+  require most <= max_count
+  claim result.all_distinct(cycle => cycle)
+  claim every cycle in result { cycle.days == days and fewest <= cycle.orbits <= most }
+  claim every cycle: Cycle {
+    if cycle.days == days and fewest <= cycle.orbits <= most { result.has(cycle) }
+  }
+
+  var found = List<Cycle>()
+  for orbits in fewest..most + 1 {
+    invariant found.all_distinct(cycle => cycle)
+    invariant every cycle in found { cycle.days == days and fewest <= cycle.orbits < orbits }
+    invariant every cycle: Cycle {
+      if cycle.days == days and fewest <= cycle.orbits < orbits { found.has(cycle) }
+    }
+
+    if Cycle.of(orbits, days) is some(cycle) { found.push(cycle) }
+  }
+
+  found
+}
