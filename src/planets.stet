@@ -1,0 +1,110 @@
+// How a planet's bulge moves a circular orbit, averaged over each turn and to first order in J2.
+//
+// Lengths are in km, angles in radians and rates in radians a second. An altitude is the orbit's
+// mean radius less the planet's radius at the equator.
+import math { tau }
+
+pub type Positive = F64 where it > 0.0 and it.is_finite(), "has to be above 0"
+
+// Above about 0.057, a higher orbit can be the faster one, so a cycle needn't have just one
+// altitude. The first-order model is useless long before that. Saturn's J2 is 0.016.
+pub type Bulge = F64 where 0.0 < it <= 0.05, "has to be above 0, and at most 0.05"
+
+pub type Rotation = F64 where it != 0.0 and it.is_finite(), "can't be 0"
+
+pub data Planet {
+  gm: Positive,      // in km^3/s^2
+  radius: Positive,  // at the equator
+  j2: Bulge,
+  rotation_hours: Rotation,  // against the stars, and negative if it spins against its orbit
+  year_days: Positive,       // in days of 24 hours
+}
+
+pub const earth = Planet {
+  gm: 398600.4418,
+  radius: 6378.137,
+  j2: 0.00108263,
+  rotation_hours: 23.9344696,
+  year_days: 365.2421897,
+}
+
+// How fast the Sun moves against the stars. An orbit's plane has to keep up to hold its local time.
+fn Planet.sun_rate(self) -> F64 { tau / (@year_days * 86400.0) }
+
+// How fast the ground moves east under the Sun, and so under such an orbit's plane.
+fn Planet.ground_rate(self) -> F64 { tau / (@rotation_hours * 3600.0) - @sun_rate() }
+
+// The time from noon to noon, which is the day that a cycle counts.
+pub fn Planet.day_seconds(self) -> F64 { tau / @ground_rate().abs() }
+
+// Whether each crossing of the equator is to the west of the one before, as on Earth.
+pub fn Planet.tracks_move_west(self) -> Bool { @ground_rate() > 0.0 }
+
+// How fast the orbit would go round a planet with no bulge.
+fn Planet.mean_motion(self, altitude: F64) -> F64 {
+  distance = @radius + altitude
+  (@gm / distance).sqrt() / distance
+}
+
+// The size of the bulge's effects, as a share of the mean motion.
+fn Planet.bulge_effect(self, altitude: F64) -> F64 {
+  1.5 * @j2 * (@radius / (@radius + altitude)).powi(2)
+}
+
+// The bulge turns an orbit's plane east at this rate times minus the cosine of its tilt.
+fn Planet.fastest_drift(self, altitude: F64) -> F64 {
+  @bulge_effect(altitude) * @mean_motion(altitude)
+}
+
+// Whether any tilt turns the plane fast enough. The bulge's pull fades with height.
+pub fn Planet.can_follow_sun(self, altitude: F64) -> Bool {
+  @fastest_drift(altitude) >= @sun_rate()
+}
+
+// At the highest altitude that can follow the Sun, rounding may take the ratio just past 1.
+fn Planet.tilt_cosine(self, altitude: F64) -> F64 {
+  -min(@sun_rate() / @fastest_drift(altitude), 1.0)
+}
+
+// The inclination that holds the local time, at an altitude that can follow the Sun.
+pub fn Planet.tilt(self, altitude: F64) -> F64 { @tilt_cosine(altitude).acos() }
+
+// The orbits in a day at that tilt, from one northward crossing to the next. It falls with height.
+pub fn Planet.pace(self, altitude: F64) -> F64 {
+  speedup = @bulge_effect(altitude) * (4.0 * @tilt_cosine(altitude).powi(2) - 1.0)
+  @mean_motion(altitude) * (1.0 + speedup) / @ground_rate().abs()
+}
+
+// The highest altitude from `low` to `high` that can follow the Sun, or none if even `low` can't.
+pub fn Planet.ceiling(self, low: F64, high: F64) -> F64? {
+  require low <= high
+  claim if result is some(altitude) { low <= altitude <= high }
+
+  if not @can_follow_sun(low) { return none }
+  highest_where(low, high, altitude => @can_follow_sun(altitude))
+}
+
+// Solves for the altitude that has this pace. Each altitude is tried at its own tilt, so the
+// answer holds the local time too. The pace has to lie between those at `high` and `low`.
+pub fn Planet.altitude_for(self, pace: F64, low: F64, high: F64) -> F64 {
+  require low <= high
+  claim low <= result <= high
+
+  highest_where(low, high, altitude => @pace(altitude) >= pace)
+}
+
+// Halves the range until no float is left inside it, to find where `holds` stops being true.
+fn highest_where(low: F64, high: F64, holds: fn(F64) -> Bool) -> F64 {
+  require low <= high
+  claim low <= result <= high
+
+  if holds(high) { return high }
+  var below = low, above = high
+  loop {
+    invariant low <= below and below <= high and above <= high
+
+    middle = below + (above - below) / 2.0
+    if not (below < middle < above) { return below }
+    if holds(middle) { below = middle } else { above = middle }
+  }
+}
