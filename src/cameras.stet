@@ -1,0 +1,43 @@
+// How much of the equator a camera takes in on one pass. It looks straight down at a round planet,
+// and its line of pixels is square to the orbit's plane. Steering the line to follow the ground
+// track would take in slightly more, so a camera that does is never overrated.
+import math { pi }
+import ./planets { Positive }
+
+pub type FieldOfView = F64 where 0.0 < it <= 180.0, "has to be above 0, and at most 180"
+
+pub type Camera =
+  | swath(Positive)             // km on the ground, at any altitude
+  | field_of_view(FieldOfView)  // degrees from edge to edge
+
+// The angle at the planet's center from the track to a picture's edge, which stops at the horizon.
+pub fn Camera.reach(self, radius: F64, altitude: F64) -> F64 {
+  distance = radius + altitude
+  horizon = (radius / distance).acos()
+  match self {
+    :swath(width) => min(width / radius / 2.0, horizon)
+    :field_of_view(degrees) => {
+      look = degrees.to_radians() / 2.0
+      sine = distance * look.sin() / radius
+      if sine >= 1.0 { return horizon }
+      max(sine.asin() - look, 0.0)  // Rounding may take a reach of next to nothing below 0.
+    }
+  }
+}
+
+// The longitude that one pass takes in along the equator. A slanted pass takes in more than its
+// own width, and the ground moves between the moments when its two edges cross. `ground_turn` is
+// how many turns the planet makes eastward under the orbit's plane in one orbit.
+pub fn equator_span(reach: F64, tilt: F64, ground_turn: F64) -> F64 {
+  // `aside` is an edge's longitude from the crossing as it meets the equator, and `along` is how
+  // far round the orbit that happens. If the orbit is so flat that the equator never leaves the
+  // picture, only the half in daylight counts.
+  (aside, along) = if reach.sin() >= tilt.sin() {
+    (pi / 2.0, (pi / 2.0).copysign(tilt.cos()))
+  } else {
+    sine = reach.sin() / tilt.sin()
+    (sine.asin(), (sine * tilt.cos()).atan2((1.0 - sine * sine).sqrt()))
+  }
+
+  2.0 * (aside - ground_turn * along).abs()
+}
