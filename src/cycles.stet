@@ -30,6 +30,11 @@ Cycle is Shown {
 // The paces that an altitude range allows, in orbits per day.
 pub data Paces { slowest: F64, fastest: F64 }
 
+// Whether the orbits in so many days can be counted. The functions below panic if they can't.
+pub fn Paces.is_countable(self, days: Count) -> Bool {
+  [@slowest, @fastest].all(pace => 0.0 <= pace * F64(days) <= F64(max_count))
+}
+
 // The two ends of the range of whole orbits that fit in so many days.
 pub fn Paces.fewest_orbits(self, days: Count) -> Count {
   max((@slowest * F64(days)).ceil(), 1.0).to_int(1, max_count) else panic("too many orbits")

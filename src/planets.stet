@@ -34,6 +34,8 @@ fn Planet.sun_rate(self) -> F64 { tau / (@year_days * 86400.0) }
 // How fast the ground moves east under the Sun, and so under such an orbit's plane.
 fn Planet.ground_rate(self) -> F64 { tau / (@rotation_hours * 3600.0) - @sun_rate() }
 
+pub fn Planet.has_days(self) -> Bool { @ground_rate() != 0.0 }
+
 // The time from noon to noon, which is the day that a cycle counts.
 pub fn Planet.day_seconds(self) -> F64 { tau / @ground_rate().abs() }
 
@@ -54,6 +56,14 @@ fn Planet.bulge_effect(self, altitude: F64) -> F64 {
 // The bulge turns an orbit's plane east at this rate times minus the cosine of its tilt.
 fn Planet.fastest_drift(self, altitude: F64) -> F64 {
   @bulge_effect(altitude) * @mean_motion(altitude)
+}
+
+// Whether the planet's numbers, from this altitude up, are far enough from the ends of a float's
+// range that nothing made from them overflows or loses its digits.
+pub fn Planet.is_computable(self, altitude: F64) -> Bool {
+  [@gm, @radius, @sun_rate(), @ground_rate().abs(), @fastest_drift(altitude)].all(
+    size => 1e-100 <= size <= 1e100
+  )
 }
 
 // Whether any tilt turns the plane fast enough. The bulge's pull fades with height.

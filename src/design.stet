@@ -1,0 +1,116 @@
+// Turns an analyst's request into the ranked list of the orbits that meet it.
+import math { tau }
+import ./cameras { Camera }
+import ./coverage { Coverage }
+import ./cycles { Count, Cycle, Paces }
+import ./planets { Planet, Positive }
+
+pub data Request {
+  planet: Planet,
+  lowest: Positive,   // altitude, in km
+  highest: Positive,  // the same
+  camera: Camera,
+  max_days: Count,
+} where lowest <= highest
+
+// Lengths are in km.
+pub data Orbit {
+  cycle: Cycle,
+  altitude: Positive,
+  tilt: F64,         // in radians
+  swath: F64,        // the picture's width on the ground
+  strip_width: F64,  // what a pass takes in along the equator
+  spacing: F64,      // between neighboring tracks, along the equator
+  coverage: Coverage,
+}
+
+pub table Refusal   | message: Str {
+  no_days           | "this planet keeps one face to the Sun, so it has no days to count"
+  cannot_follow_sun | "the bulge is too weak at these altitudes to hold a local time at any tilt"
+  no_cycle          | "no cycle that short repeats at these altitudes. Allow more days, or a wider range"
+  too_extreme       | "these numbers are too extreme to compute with. Check their units"
+}
+
+// Lists every orbit that meets the request, best first.
+pub fn ranked_orbits(request: Request) -> List<Orbit> {
+  claim if succeeds { result.all_distinct(orbit => orbit.cycle) }
+  claim if succeeds {
+    every orbit in result { meets(request, orbit) }
+  }
+
+  claim if succeeds { result.size > 0 and is_ranked(result) }
+
+  // No cycle is missed whose pace is between those at the two ends of the range.
+  claim if succeeds and request.planet.ceiling(request.lowest, request.highest) is some(top) {
+    every cycle: Cycle {
+      if cycles.fits(paces_up_to(request, top), request.max_days, cycle) {
+        any orbit in result { orbit.cycle == cycle }
+      }
+    }
+  }
+
+  planet = request.planet
+  if not planet.has_days() { fail Refusal.no_days }
+  if not planet.is_computable(request.lowest) { fail Refusal.too_extreme }
+  ceiling = planet.ceiling(request.lowest, request.highest) else fail Refusal.cannot_follow_sun
+  paces = paces_up_to(request, ceiling)
+  if not paces.is_countable(request.max_days) { fail Refusal.too_extreme }
+
+  var orbits =
+    cycles.candidates(paces, request.max_days).map(cycle => solve(request, ceiling, cycle))
+  if orbits.is_empty() { fail Refusal.no_cycle }
+  rank(edit orbits)
+  orbits
+}
+
+spec fn meets(request: Request, orbit: Orbit) -> Bool {
+  request.lowest <= orbit.altitude <= request.highest
+    and orbit.cycle.days <= request.max_days
+    and (coverage.label(orbit.coverage) == "full") == (orbit.strip_width >= orbit.spacing)
+}
+
+fn paces_up_to(request: Request, ceiling: F64) -> Paces {
+  Paces { slowest: request.planet.pace(ceiling), fastest: request.planet.pace(request.lowest) }
+}
+
+// The cycle's pace has to be one that's flown between the lowest altitude and the ceiling.
+fn solve(request: Request, ceiling: F64, cycle: Cycle) -> Orbit {
+  require request.lowest <= ceiling <= request.highest, cycle.days <= request.max_days
+  claim result.cycle == cycle and meets(request, result)
+
+  planet = request.planet
+  altitude = planet.altitude_for(cycle.orbits_per_day(), request.lowest, ceiling)
+  tilt = planet.tilt(altitude)
+  reach = request.camera.reach(planet.radius, altitude)
+  ground_turn = (if planet.tracks_move_west() { 1.0 } else { -1.0 }) / cycle.orbits_per_day()
+  half_width = planet.radius * cameras.equator_span(reach, tilt, ground_turn) / 2.0
+  spacing = planet.radius * tau / F64(cycle.orbits)
+  Orbit {
+    cycle,
+    altitude,
+    tilt,
+    swath: 2.0 * planet.radius * reach,
+    strip_width: half_width + half_width,
+    spacing,
+    coverage: coverage.of(half_width, spacing),
+  }
+}
+
+// Coverage comes first. Then the lower orbit wins, since the same camera sees finer detail from it.
+fn rank(edit orbits: List<Orbit>) {
+  claim is_ranked(orbits)
+  claim is_permutation(orbits, old orbits)
+
+  orbits.sort_by(orbit => (-orbit.coverage, orbit.altitude))
+}
+
+spec fn is_ranked(orbits: [Orbit]) -> Bool {
+  every later in 0..orbits.size {
+    every earlier in 0..later { not beats(orbits[later], orbits[earlier]) }
+  }
+}
+
+spec fn beats(one: Orbit, other: Orbit) -> Bool {
+  one.coverage > other.coverage
+    or (one.coverage == other.coverage and one.altitude < other.altitude)
+}

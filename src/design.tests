@@ -1,0 +1,146 @@
+import ./planets { earth }
+
+const landsat = Request {
+  planet: earth,
+  lowest: 600.0,
+  highest: 800.0,
+  camera: :swath(185.0),
+  max_days: 16,
+}
+
+fn names(request: Request) -> List<Text> { ranked_orbits(request).map(orbit => "{orbit.cycle}") }
+
+fn landsat_with(camera: Camera) -> Orbit {
+  orbits = ranked_orbits(Request { ..landsat, camera })
+  orbits.first_where(orbit => orbit.cycle.orbits == 233) else panic("233/16 is missing")
+}
+
+test "Landsat's orbit is found, and has no gaps" {
+  orbit = landsat_with(:swath(185.0))
+  expect (orbit.altitude - 699.6).abs() < 0.05
+  expect (orbit.spacing - 172.0).abs() < 0.05
+  expect orbit.coverage == coverage.whole
+}
+
+// Its passes slant, so they take in 2% more of the equator than their width.
+test "Landsat's gaps close at a swath of 168.6 km" {
+  expect landsat_with(:swath(168.5)).coverage < coverage.whole
+  expect landsat_with(:swath(168.7)).coverage == coverage.whole
+}
+
+test "full coverage comes first from the lowest up, and then the rest by coverage" {
+  request = Request { ..landsat, camera: :swath(900.0), max_days: 4 }
+  expect names(request) == ["59/4", "44/3", "43/3", "29/2"]
+
+  // With 500 km, none is full, so 72/5 beats the lower 59/4 by its extra tracks.
+  expect names(Request { ..request, camera: :swath(500.0), max_days: 5 })
+    == ["74/5", "73/5", "72/5", "59/4", "44/3", "43/3", "29/2"]
+}
+
+test "a range that passes the ceiling is searched up to it" {
+  request = Request { ..landsat, lowest: 100.0, highest: 50000.0, max_days: 1 }
+  expect ranked_orbits(request).map(orbit => orbit.cycle.orbits).sorted()
+    == [7, 8, 9, 10, 11, 12, 13, 14, 15, 16]
+}
+
+test "a request that nothing meets is refused with the reason" {
+  expect ranked_orbits(Request { ..landsat, max_days: 1 }) fails :no_cycle
+  expect ranked_orbits(Request { ..landsat, lowest: 6e3, highest: 7e3 }) fails :cannot_follow_sun
+
+  locked = Planet { ..earth, rotation_hours: 240.0, year_days: 10.0 }
+  expect ranked_orbits(Request { ..landsat, planet: locked }) fails :no_days
+
+  absurd = Planet { ..earth, gm: each(1e90, 1e308) }
+  expect ranked_orbits(Request { ..landsat, planet: absurd }) fails :too_extreme
+}
+
+type Kilometers = Int where 100 <= it <= 6500
+type FewDays = Int where 1 <= it <= 6
+
+// The textbook's way: from Kepler's radius, correct the tilt and the radius in turn. It returns
+// the altitude and the tilt's cosine, and calls nothing of the program's.
+fn textbook_orbit(orbits: Int, days: Int) -> (F64, F64)? {
+  gm = 398600.4418
+  radius = 6378.137
+  wanted = tau * F64(orbits) / (F64(days) * 86400.0)
+  var motion = wanted, distance = 0.0, cosine = 0.0
+  for _ in 0..20 {
+    distance = (gm / (motion * motion)).cbrt()
+    bulge = 0.00108263 * (radius / distance).powi(2)
+    cosine = -tau / (365.2421897 * 86400.0) / (1.5 * bulge * motion)
+    if cosine < -1.1 { return none }
+    perigee_drift = 0.75 * bulge * (5.0 * cosine * cosine - 1.0)
+    anomaly_drift = 0.75 * bulge * (3.0 * cosine * cosine - 1.0)
+    motion = wanted / (1.0 + perigee_drift + anomaly_drift)
+  }
+
+  if cosine < -1.0 { none } else { (distance - radius, cosine) }
+}
+
+test "the list has just the orbits that a textbook search finds" (
+  one: Kilometers,
+  other: Kilometers,
+  max_days: FewDays,
+) {
+  lowest = F64(min(one, other))
+  highest = F64(max(one, other))
+  listed = ranked_orbits(Request { ..landsat, lowest, highest, max_days }) catch e {
+    expect e is :no_cycle | :cannot_follow_sun
+    []
+  }
+
+  var count = 0
+  for days in 1..=max_days {
+    for orbits in 1..=18 * days {
+      if orbits.gcd(days) > 1 { continue }
+      (altitude, cosine) = textbook_orbit(orbits, days) else continue
+      if altitude < lowest or altitude > highest { continue }
+      count += 1
+      expect listed.any(orbit => {
+        orbit.cycle.orbits == orbits
+          and orbit.cycle.days == days
+          and (orbit.altitude - altitude).abs() < 1e-3
+          and (orbit.tilt.cos() - cosine).abs() < 1e-6
+      })
+    }
+  }
+
+  expect listed.size == count
+}
+
+// The range is a single altitude, so the search stays small whatever the pace.
+test "constants of any size give finite orbits or a refusal" (
+  gm: Positive,
+  radius: Positive,
+  j2: planets.Bulge,
+  rotation_hours: planets.Rotation,
+  year_days: Positive,
+  altitude: Positive,
+  camera: Camera,
+) {
+  planet = Planet { gm, radius, j2, rotation_hours, year_days }
+  request = Request { planet, lowest: altitude, highest: altitude, camera, max_days: 3 }
+  for orbit in ranked_orbits(request) catch _ { [] } {
+    expect [orbit.tilt, orbit.swath, orbit.strip_width, orbit.spacing].all(x => x.is_finite())
+  }
+}
+
+type Exponent = Int where -18 <= it <= 18
+
+test "a scale model of Earth has Earth's cycles" (
+  length_exponent: Exponent,
+  time_exponent: Exponent,
+) {
+  length = 10.0.powi(length_exponent)
+  time = 10.0.powi(time_exponent)
+  planet = Planet {
+    ..earth,
+    gm: earth.gm * length.powi(3) / time.powi(2),
+    radius: earth.radius * length,
+    rotation_hours: earth.rotation_hours * time,
+    year_days: earth.year_days * time,
+  }
+
+  scaled = Request { ..landsat, planet, lowest: 600.0 * length, highest: 800.0 * length }
+  expect names(Request { ..scaled, camera: :swath(185.0 * length) }) == names(landsat)
+}
