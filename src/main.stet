@@ -68,7 +68,12 @@ fn answer(options: Options) -> Text {
   request = options.request()
   orbits = design.ranked_orbits(request)
   shown = orbits.first_items(options.top else orbits.size)
-  [report.summary(request, orbits), report.ranking(request, shown, options.pixel_angle)].join("\n")
+  sections = [
+    report.summary(request, orbits),
+    report.ranking(request, shown, options.pixel_angle),
+    report.strip_order(request.planet, orbits[0].cycle),
+  ]
+  sections.join("\n")
 }
 
 fn report_error(exit_code: u8, message: Str) -> u8 {

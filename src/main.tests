@@ -23,6 +23,18 @@ test "a camera's angle takes in more from higher up, so 43/3 is full and 44/3 is
        3         44/3    665.96  98.050  783.4    910.8   -112.1   87.6% gaps  28.303
        4         29/2    719.95  98.270  848.2   1381.9   -516.2   62.6% gaps  30.598
 
+    Strip order for 59/4: 59 strips, numbered westward along the equator
+
+    The day on which each neighboring strip is photographed, in a pattern that then repeats:
+      Strip  1  2  3  4
+        Day  1  2  3  4
+
+    Every strip, in the order flown:
+      Day 1:  1  5  9 13 17 21 25 29 33 37 41 45 49 53 57
+      Day 2:  2  6 10 14 18 22 26 30 34 38 42 46 50 54 58
+      Day 3:  3  7 11 15 19 23 27 31 35 39 43 47 51 55 59
+      Day 4:  4  8 12 16 20 24 28 32 36 40 44 48 52 56
+
     """
   with_tool(() => {
     expect run_command("{range} --max-days 4 --fov 60 --pixel-angle 42.5")

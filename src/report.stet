@@ -1,7 +1,12 @@
 // Words the results for the analyst.
 import unicode
 import ./coverage
+import ./cycles { Cycle }
 import ./design { Orbit, Request }
+import ./planets { Planet }
+import ./strips
+
+const strips_per_row = 16
 
 // Repeats the planet's constants, so that one left at Earth's value by mistake gets noticed.
 pub fn summary(request: Request, orbits: [Orbit]) -> Text {
@@ -58,4 +63,45 @@ fn signed(overlap: F64) -> Text {
 fn pixel_size(altitude: F64, lowest: F64, pixel_angle: F64?) -> Text {
   size = if pixel_angle is some(angle) { altitude * angle / 1000.0 } else { altitude / lowest }
   size.to_fixed(3)
+}
+
+// Shows a cycle's strips side by side, and then in the order flown. Strips and days count from 1.
+pub fn strip_order(planet: Planet, cycle: Cycle) -> Text {
+  direction = if planet.tracks_move_west() { "westward" } else { "eastward" }
+  count = cycle.orbits.with_noun("strip", "strips")
+  heading = "Strip order for {cycle}: {count}, numbered {direction} along the equator\n"
+  [heading, neighbors(cycle), daily_passes(cycle)].join("\n")
+}
+
+// Strips that are `cycle.days` apart are one orbit apart on the same day, so the days repeat.
+fn neighbors(cycle: Cycle) -> Text {
+  all_passes = strips.side_by_side(cycle)
+  pattern = all_passes.first_items(cycle.days)
+  var rows = List<List<Text>>()
+  for row in pattern.chunks(strips_per_row) {
+    var numbers: List<Text> = ["  Strip"], days: List<Text> = ["Day"]
+    for pass in row {
+      numbers.push("{pass.strip + 1}")
+      days.push("{pass.day + 1}")
+    }
+
+    if not rows.is_empty() { rows.push([]) }
+    rows.append([numbers, days])
+  }
+
+  repeats = if pattern.size < cycle.orbits { ", in a pattern that then repeats" } else { "" }
+  "The day on which each neighboring strip is photographed{repeats}:\n"
+    + unicode.format_table(rows, [unicode.Align.right; strips_per_row + 1])
+}
+
+fn daily_passes(cycle: Cycle) -> Text {
+  day_width = "{cycle.days}".size
+  strip_width = "{cycle.orbits}".size
+  var text = "Every strip, in the order flown:\n"
+  for day in strips.passes(cycle).chunks_by(pass => pass.day) {
+    numbers = day.map(pass => "{pass.strip + 1}".pad_start(strip_width)).join(" ")
+    text.add("  Day {"{day[0].day + 1}".pad_start(day_width)}: {numbers}\n")
+  }
+
+  text
 }
