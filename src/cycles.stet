@@ -23,9 +23,20 @@ pub fn Cycle.of(orbits: Count, days: Count) -> Cycle? {
 
 pub fn Cycle.orbits_per_day(self) -> F64 { F64(@orbits) / F64(@days) }
 
-Cycle is Shown {
+pub Cycle is Shown {
   fn text(self) -> Text { "{@orbits}/{@days}" }
 }
+
+pub Cycle is FromText {
+  misfit = "has to be orbits/days in lowest terms, such as 233/16"
+
+  fn read(text: Str) -> Cycle? {
+    (orbits, days) = text.cut('/')
+    Cycle.of(try read_count(orbits), try read_count(try days))
+  }
+}
+
+fn read_count(digits: Str) -> Count? { Count.of(try digits.parse_digits(10)) }
 
 // The paces that an altitude range allows, in orbits per day.
 pub data Paces { slowest: F64, fastest: F64 }

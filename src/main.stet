@@ -3,7 +3,7 @@ import cli
 import io
 import system
 import ./cameras { Camera, FieldOfView }
-import ./cycles { Count }
+import ./cycles { Count, Cycle }
 import ./design { Request }
 import ./planets { Bulge, Planet, Positive, Rotation, earth }
 import ./report
@@ -19,6 +19,7 @@ data Options {
   fov: FieldOfView?,  // the camera's width as an angle, from edge to edge
   pixel_angle: Positive?,  // what one pixel takes in, to show resolution in meters
   top: Count?,  // list only this many of the best orbits
+  cycle: Cycle?,  // print this cycle's strip order, and not the best one's
   gm: Positive = earth.gm,  // the planet's gravitational parameter
   radius: Positive = earth.radius,  // its radius at the equator
   j2: Bulge = earth.j2,  // its equatorial bulge
@@ -36,6 +37,7 @@ Options is cli.Cli {
   fov as "--fov DEGREES",
   pixel_angle as "--pixel-angle MICRORADIANS",
   top as "--top N",
+  cycle as "--cycle ORBITS/DAYS",
   gm as "--gm KM3/S2",
   radius as "--radius KM",
   j2 as "--j2 J2",
@@ -64,14 +66,18 @@ fn Options.request(self) -> Request {
   }
 }
 
+type NotFound { cycle: Cycle }
+
 fn answer(options: Options) -> Text {
   request = options.request()
   orbits = design.ranked_orbits(request)
+  cycle = options.cycle else orbits[0].cycle
+  if not orbits.any(orbit => orbit.cycle == cycle) { fail NotFound { cycle } }
   shown = orbits.first_items(options.top else orbits.size)
   sections = [
     report.summary(request, orbits),
     report.ranking(request, shown, options.pixel_angle),
-    report.strip_order(request.planet, orbits[0].cycle),
+    report.strip_order(request.planet, cycle),
   ]
   sections.join("\n")
 }
@@ -82,8 +88,12 @@ fn report_error(exit_code: u8, message: Str) -> u8 {
 
 fn main() -> u8 {
   options = cli.read<Options>("orbit") catch e { return cli.report(e) }
-  output = answer(options) catch refusal {
-    return report_error(if refusal is :too_extreme { 2 } else { 1 }, refusal.message)
+  output = answer(options) catch e {
+    return match e {
+      design.Refusal(refusal) =>
+        report_error(if refusal is :too_extreme { 2 } else { 1 }, refusal.message)
+      NotFound(missing) => report_error(1, "{missing.cycle} isn't among the orbits found")
+    }
   }
 
   io.write_stdout(output) catch e {

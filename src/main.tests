@@ -53,6 +53,26 @@ test "--top shortens the table, but not the count" with scenarios {
   })
 }
 
+test "--cycle chooses whose strips are printed, from all the orbits found" with scenarios {
+  request = "{range} --max-days 16 --swath 185 --top 1"
+  with_tool(() => {
+    expect run_command(request).stdout.contains("Strip order for 223/15:")
+
+    output = run_command("{request} --cycle 233/16").stdout
+    expect output.contains("Strip order for 233/16:")
+    expect output.contains("Day  1  8  15  6  13  4  11  2  9  16   7  14   5  12   3  10\n")
+    expect run_command("{request} --cycle 14/1") == refused(1, "14/1 isn't among the orbits found")
+  })
+}
+
+test "--cycle takes only a pair in lowest terms" with scenarios {
+  with_tool(() => {
+    pair = each("58/4", "233", "0/1", "1/0", "3/2/1", "99999999999999999999/1")
+    expect run_command("{range} --max-days 16 --swath 185 --cycle {pair}")
+      == refused(2, "--cycle has to be orbits/days in lowest terms, such as 233/16 (see --help)")
+  })
+}
+
 test "a gap of a few meters is shown as a gap" with scenarios {
   with_tool(() => {
     output =
