@@ -6,6 +6,9 @@ import ./planets { Positive }
 
 pub type FieldOfView = F64 where 0.0 < it <= 180.0, "has to be above 0, and at most 180"
 
+// In microradians. Nothing takes in more than half a turn.
+pub type PixelAngle = F64 where 0.0 < it <= pi * 1e6, "has to be above 0, and at most 180 degrees"
+
 pub type Camera =
   | swath(Positive)             // km on the ground, at any altitude
   | field_of_view(FieldOfView)  // degrees from edge to edge

@@ -2,7 +2,7 @@
 import cli
 import io
 import system
-import ./cameras { Camera, FieldOfView }
+import ./cameras { Camera, FieldOfView, PixelAngle }
 import ./cycles { Count, Cycle }
 import ./design { Request }
 import ./planets { Bulge, Planet, Positive, Rotation, earth }
@@ -17,7 +17,7 @@ data Options {
   max_days: Count,  // the longest repeat period, in the planet's days
   swath: Positive?,  // the camera's width on the ground
   fov: FieldOfView?,  // the camera's width as an angle, from edge to edge
-  pixel_angle: Positive?,  // what one pixel takes in, to show resolution in meters
+  pixel_angle: PixelAngle?,  // what one pixel takes in, to show resolution in meters
   top: Count?,  // list only this many of the best orbits
   cycle: Cycle?,  // print this cycle's strip order, and not the best one's
   gm: Positive = earth.gm,  // the planet's gravitational parameter

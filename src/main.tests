@@ -132,3 +132,12 @@ test "more orbits than can be counted exit with 2" with scenarios {
       == refused(2, "these numbers are too extreme to compute with. Check their units")
   })
 }
+
+test "numbers that would make a pixel's size infinite are refused" with scenarios {
+  with_tool(() => {
+    expect run_command("{range} --max-days 2 --swath 1 --pixel-angle 1e308")
+      == refused(2, "--pixel-angle: has to be above 0, and at most 180 degrees (see --help)")
+    expect run_command("--min-altitude 1e-310 --max-altitude 800 --max-days 2 --swath 1")
+      == refused(2, "these numbers are too extreme to compute with. Check their units")
+  })
+}

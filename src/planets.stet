@@ -61,7 +61,7 @@ fn Planet.fastest_drift(self, altitude: F64) -> F64 {
 // Whether the planet's numbers, from this altitude up, are far enough from the ends of a float's
 // range that nothing made from them overflows or loses its digits.
 pub fn Planet.is_computable(self, altitude: F64) -> Bool {
-  [@gm, @radius, @sun_rate(), @ground_rate().abs(), @fastest_drift(altitude)].all(
+  [altitude, @gm, @radius, @sun_rate(), @ground_rate().abs(), @fastest_drift(altitude)].all(
     size => 1e-100 <= size <= 1e100
   )
 }
