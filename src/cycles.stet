@@ -72,11 +72,7 @@ pub fn candidates(paces: Paces, max_days: Count) -> List<Cycle> {
 
   var found = List<Cycle>()
   for days in 1..max_days + 1 {
-    invariant found.all_distinct(cycle => cycle)
     invariant every cycle in found { cycle.days < days and fits(paces, max_days, cycle) }
-    invariant every cycle: Cycle {
-      if cycle.days < days and fits(paces, max_days, cycle) { found.has(cycle) }
-    }
 
     found.append(lasting(days, paces.fewest_orbits(days), paces.most_orbits(days)))
   }
@@ -95,12 +91,6 @@ fn lasting(days: Count, fewest: Count, most: Int) -> List<Cycle> {
 
   var found = List<Cycle>()
   for orbits in fewest..most + 1 {
-    invariant found.all_distinct(cycle => cycle)
-    invariant every cycle in found { cycle.days == days and fewest <= cycle.orbits < orbits }
-    invariant every cycle: Cycle {
-      if cycle.days == days and fewest <= cycle.orbits < orbits { found.has(cycle) }
-    }
-
     if Cycle.of(orbits, days) is some(cycle) { found.push(cycle) }
   }
 

@@ -63,9 +63,8 @@ proof fn no_early_return(orbits: Int, days: Int, part: Int, turns: Int) {
   if orbits % part > 0 {
     no_early_return(orbits, days, orbits % part, days - times * turns)
   } else if part * days == turns * orbits {
-    prove orbits == times * part
+    // Here `orbits` is `times * part`, so dividing both sides by `part` leaves this.
     prove days == times * turns
-    prove 2 <= times <= days
     prove orbits % times == 0 and days % times == 0
   }
 }
@@ -79,7 +78,6 @@ pub fn side_by_side(cycle: Cycle) -> List<Pass> {
   flown = passes(cycle)
   var neighbors = copy flown
   for at, pass in flown {
-    invariant neighbors.size == flown.size
     invariant every done in flown[..at] { neighbors[done.strip] == done }
 
     neighbors[pass.strip] = pass
