@@ -16,3 +16,16 @@
 4. A listed orbit really keeps its local time, and really retraces its track after its cycle.
 5. Every listed orbit is within my altitude range and repeat period, and none that fits is missed.
 6. No orbit is ranked above one that covers more, or that covers as much with sharper pictures.
+
+## Other rules
+- A day is the planet's own, from noon to noon. Day 1 begins as the first strip crosses the equator.
+- Strips are numbered from the first one flown, in the direction that the track moves from one orbit
+  to the next. That's westward on Earth, and eastward on a planet that spins backward.
+- The camera looks straight down, isn't steered to follow the ground track, and sees no farther than
+  the horizon, whatever width is given.
+- Both ends of the altitude range count. Any part of it that's too high to hold a local time is left out.
+- `--top` shortens only the table. The count and `--cycle` still go by all the orbits found, and a
+  `--cycle` that isn't among them exits with 1.
+- J2 has to be above 0 and at most 0.05. Not far beyond that, the model can give one cycle two altitudes.
+- A request is refused as too extreme if a cycle could have over 2^53 orbits, or if GM, the radius,
+  the lowest altitude or a rate made from them is outside 1e-100 to 1e100.
