@@ -3,8 +3,9 @@
 import math { pi, tau }
 import ./cycles { Count, Cycle }
 import ./design { Orbit, Request }
-import ./planets { Planet, earth }
+import ./planets { Planet }
 import ./strips
+import ./worlds { World }
 
 type Vector = [F64; 3]
 data State { position: Vector, velocity: Vector }
@@ -75,33 +76,19 @@ fn degrees_apart(one: F64, other: F64) -> F64 {
   ((one - other + pi).floor_mod(tau) - pi).abs().to_degrees()
 }
 
-table Trip | orbits: Count | days: Count {
-  landsat  | 233           | 16
-  low      | 31            | 2
-  steep    | 22            | 3
-  backward | 44            | 3
-  mars     | 66            | 5
-}
-
-fn Trip.planet(self) -> Planet {
-  match self {
-    :landsat | :low | :steep => earth
-    :backward => Planet { ..earth, rotation_hours: -earth.rotation_hours }
-    :mars => Planet {
-      gm: 42828.37,
-      radius: 3396.19,
-      j2: 0.00195545,
-      rotation_hours: 24.622962,
-      year_days: 686.9726,
-    }
-  }
+table Trip | world: World    | orbits: Count | days: Count {
+  landsat  | :earth          | 233           | 16
+  low      | :earth          | 31            | 2
+  steep    | :earth          | 22            | 3
+  backward | :backward_earth | 44            | 3
+  mars     | :mars           | 66            | 5
 }
 
 // The design leaves out terms in J2 squared, which are about a thousandth of the bulge's drift. A
 // design that left out the bulge's effect on the period would miss by half a degree a day.
 test "a flown orbit holds its local time, and crosses its strips in the listed order" {
   trip = each(Trip.all)
-  planet = trip.planet()
+  planet = trip.world.planet()
   request = Request {
     planet,
     lowest: 200.0,

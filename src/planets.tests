@@ -1,10 +1,6 @@
-const mars = Planet {
-  gm: 42828.37,
-  radius: 3396.19,
-  j2: 0.00195545,
-  rotation_hours: 24.622962,
-  year_days: 686.9726,
-}
+import ./worlds { World }
+
+const mars = World.mars.planet()
 
 // The mean radius and inclination that are published for each mission, to the nearest km and tenth
 // of a degree or better.

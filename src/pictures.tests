@@ -1,0 +1,168 @@
+// Lays a listed orbit's pictures along the equator, and looks at what they leave out. It takes just
+// the cycle, altitude and tilt from the orbit, and uses none of the formulas that rated it.
+import math { pi, tau }
+import ./cameras { Camera }
+import ./coverage
+import ./cycles
+import ./design { Orbit, Request }
+import ./worlds { World }
+
+// Longitudes on the ground, in radians.
+data Stretch { west: F64, east: F64 }
+
+// Where the line of pixels meets the equator, as an angle east of the northward crossing, once the
+// craft is `along` past that crossing. It's none if the camera doesn't see that far to the side.
+fn sighting(request: Request, orbit: Orbit, along: F64) -> F64? {
+  radius = request.planet.radius
+  distance = radius + orbit.altitude
+
+  // The line is square to the craft's heading, and so is the place's direction from the center.
+  heading = [-along.sin(), along.cos() * orbit.tilt.cos()]
+  direction = (-heading[0] / heading[1]).atan()
+  below = [along.cos(), along.sin() * orbit.tilt.cos(), along.sin() * orbit.tilt.sin()]
+  chord = (direction.cos() - below[0]).hypot(direction.sin() - below[1]).hypot(below[2])
+  apart = 2.0 * (chord / 2.0).asin()
+  if distance * apart.cos() < radius { return none }  // It's below the horizon.
+
+  is_seen = match request.camera {
+    :swath(width) => radius * apart <= width / 2.0
+    :field_of_view(degrees) =>
+      (radius * apart.sin()).atan2(distance - radius * apart.cos()).to_degrees() <= degrees / 2.0
+  }
+
+  if is_seen { direction } else { none }
+}
+
+// How far past the crossing the equator is last in a picture. It's as long before that it's first.
+fn last_sighting(request: Request, orbit: Orbit) -> F64 {
+  var seen = 0.0, unseen = pi / 2.0
+  for _ in 0..60 {
+    middle = (seen + unseen) / 2.0
+    if sighting(request, orbit, middle) is none { unseen = middle } else { seen = middle }
+  }
+
+  seen
+}
+
+// What each of the cycle's daylight passes takes in of the equator.
+fn stretches(request: Request, orbit: Orbit) -> List<Stretch> {
+  // The orbit's plane follows the Sun, and this is how the ground turns under it in one orbit.
+  turns_per_hour = 1.0 / request.planet.rotation_hours - 1.0 / (request.planet.year_days * 24.0)
+  turns = turns_per_hour.sign() * F64(orbit.cycle.days) / F64(orbit.cycle.orbits)
+  last = last_sighting(request, orbit)
+  var west = 0.0, east = 0.0
+  for step in -1000..=1000 {
+    along = last * (F64(step) / 1000.0)
+    direction = sighting(request, orbit, along) else panic("the equator left the picture")
+    west = min(west, direction - turns * along)
+    east = max(east, direction - turns * along)
+  }
+
+  List.filled_by(orbit.cycle.orbits, number => {
+    crossing = (-tau * turns * F64(number)).floor_mod(tau)
+    Stretch { west: crossing + west, east: crossing + east }
+  })
+}
+
+// The share of the equator that's in none of them.
+fn share_left_out(laid: [Stretch]) -> F64 {
+  var unrolled = List<Stretch>()
+  for stretch in laid {
+    west = stretch.west.floor_mod(tau)
+    east = west + (stretch.east - stretch.west)
+    unrolled.append([Stretch { west, east }, Stretch { west: west - tau, east: east - tau }])
+  }
+
+  unrolled.sort_by(stretch => stretch.west)
+  var reached = 0.0, left_out = 0.0
+  for stretch in unrolled {
+    left_out += max(stretch.west - reached, 0.0)
+    reached = max(reached, stretch.east)
+  }
+
+  (left_out + max(tau - reached, 0.0)) / tau
+}
+
+test "stretches are joined across longitude 0, and overlap counts once" {
+  laid = [Stretch { west: -1.0, east: 1.0 }, Stretch { west: 0.5, east: 2.0 }]
+  expect share_left_out(laid).is_near(1.0 - 3.0 / tau, 1e-15)
+  expect share_left_out([Stretch { west: 5.0, east: 12.0 }]) == 0.0
+}
+
+// The range goes past every world's highest orbit that can follow the Sun.
+fn all_altitudes(world: World, camera: Camera, max_days: cycles.Count) -> Request {
+  Request {
+    planet: world.planet(),
+    lowest: world.radius / 100.0,
+    highest: world.radius * 100.0,
+    camera,
+    max_days,
+  }
+}
+
+fn Orbit.share(self) -> F64 { F64(@coverage) / F64(coverage.whole) }
+
+// Rounding in the test's own sums leaves slivers of up to this share, which is 4 cm on Earth.
+const sliver = 1e-9
+
+// Scanning in steps can miss this much at the tip of a stretch.
+const scan_error = 1e-5
+
+fn expect_true_coverage(request: Request, orbit: Orbit) {
+  covered = 1.0 - share_left_out(stretches(request, orbit))
+  if coverage.label(orbit.coverage) == "full" { expect covered > 1.0 - sliver }
+  expect orbit.share().is_near(covered, scan_error)
+}
+
+test "each listed orbit's pictures cover as much of the equator as it says" {
+  world = each(World.all)
+  camera = each(
+    Camera.swath(world.radius / 20.0),
+    Camera.swath(world.radius * 0.7),
+    Camera.field_of_view(12.0),
+    Camera.field_of_view(70.0),
+    Camera.field_of_view(180.0),
+  )
+
+  request = all_altitudes(world, camera, 2)
+  for orbit in design.ranked_orbits(request) { expect_true_coverage(request, orbit) }
+}
+
+// Halves the range of widths until it finds the narrowest camera that's labeled full.
+test "the narrowest camera that's labeled full leaves no gap, and a narrower one does" {
+  world = each(World.all)
+  is_angle = each(false, true)
+  widest = if is_angle { 180.0 } else { world.radius * pi }
+  for orbit in design.ranked_orbits(all_altitudes(world, camera_of(widest, is_angle), 4))[..3] {
+    expect orbit.coverage == coverage.whole
+
+    var narrow = 0.0, wide = widest
+    for _ in 0..45 {
+      middle = (narrow + wide) / 2.0
+      rated = rated_with(world, orbit, camera_of(middle, is_angle))
+      if coverage.label(rated.coverage) == "full" { wide = middle } else { narrow = middle }
+    }
+
+    just_enough = all_altitudes(world, camera_of(wide, is_angle), 4)
+    expect share_left_out(stretches(just_enough, orbit)) < sliver
+
+    too_narrow = all_altitudes(world, camera_of(wide * 0.999999, is_angle), 4)
+    expect share_left_out(stretches(too_narrow, orbit)) > sliver
+  }
+}
+
+fn camera_of(width: F64, is_angle: Bool) -> Camera {
+  if is_angle { :field_of_view(width) } else { :swath(width) }
+}
+
+// Searches just around the orbit's altitude, to see how it's rated with another camera.
+fn rated_with(world: World, orbit: Orbit, camera: Camera) -> Orbit {
+  request = Request {
+    ..all_altitudes(world, camera, orbit.cycle.days),
+    lowest: orbit.altitude * 0.9999,
+    highest: orbit.altitude * 1.0001,
+  }
+
+  listed = design.ranked_orbits(request)
+  listed.first_where(found => found.cycle == orbit.cycle) else panic("the cycle is missing")
+}
