@@ -42,5 +42,20 @@ pub fn equator_span(reach: F64, tilt: F64, ground_turn: F64) -> F64 {
     (sine.asin(), (sine * tilt.cos()).atan2((1.0 - sine * sine).sqrt()))
   }
 
-  2.0 * (aside - ground_turn * along).abs()
+  at_edge = (aside - ground_turn * along).abs()
+  2.0 * max(at_edge, doubled_back(aside, tilt.cos(), ground_turn))
+}
+
+// The place where the line of pixels meets the equator slows down as the pass goes on. If the
+// ground moves the same way and overtakes it, the farthest longitude is seen before the edge gets
+// there. Returns that longitude, or 0 if it doesn't happen within `aside` of the crossing.
+fn doubled_back(aside: F64, cosine: F64, ground_turn: F64) -> F64 {
+  // The place starts at 1 / `cosine` times the orbit's rate, and slows to `cosine` times it.
+  ratio = ground_turn * cosine
+  if not (cosine * cosine < ratio < 1.0) { return 0.0 }
+
+  // It moves as fast as the ground when its angle from the crossing has this tangent.
+  tangent = ((1.0 - ratio) / (ratio - cosine * cosine)).sqrt()
+  if tangent.atan() >= aside { return 0.0 }
+  tangent.atan() - ground_turn * (tangent * cosine).atan()
 }

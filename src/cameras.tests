@@ -49,10 +49,17 @@ test "the span is what a scan along the orbit finds" {
   expect (span - scanned_span(reach, tilt, ground_turn)).abs() < 0.003
 }
 
-// With the planet turning the same way as the orbit and faster, an edge can double back.
+// With the planet turning the same way as the orbit and about as fast, a pass can double back.
 test "the span is never more than a scan finds" {
   reach = each(1.0, 10.0, 40.0).to_radians()
   tilt = each(98.0, 125.0, 170.0).to_radians()
   ground_turn = each(-0.9, -1.2, -2.0)
   expect equator_span(reach, tilt, ground_turn) < scanned_span(reach, tilt, ground_turn) + 0.003
+}
+
+test "a pass that doubles back takes in all that a scan finds" {
+  reach = each(10.0, 40.0, 75.0).to_radians()
+  tilt = each(98.0, 110.0, 125.0).to_radians()
+  ground_turn = each(-0.9, -1.2, -2.0)
+  expect equator_span(reach, tilt, ground_turn) > scanned_span(reach, tilt, ground_turn) - 0.003
 }

@@ -128,6 +128,14 @@ test "each listed orbit's pictures cover as much of the equator as it says" {
   for orbit in design.ranked_orbits(request) { expect_true_coverage(request, orbit) }
 }
 
+// On these orbits, the ground overtakes the place where the pictures meet the equator.
+test "an orbit whose pictures double back is ranked by all that they cover" {
+  request = Request { ..all_altitudes(:uranus, :field_of_view(70.0), 5), lowest: 50000.0 }
+  listed = design.ranked_orbits(request)
+  expect listed.any(orbit => "{orbit.cycle}" == "3/5" and orbit.share().is_near(0.568, 0.001))
+  for orbit in listed { expect_true_coverage(request, orbit) }
+}
+
 // Halves the range of widths until it finds the narrowest camera that's labeled full.
 test "the narrowest camera that's labeled full leaves no gap, and a narrower one does" {
   world = each(World.all)
