@@ -1,4 +1,5 @@
 import ./planets { earth }
+import ./worlds { Planted }
 
 const landsat = Request {
   planet: earth,
@@ -108,21 +109,89 @@ test "the list has just the orbits that a textbook search finds" (
   expect listed.size == count
 }
 
-// The range is a single altitude, so the search stays small whatever the pace.
+fn expect_finite(orbits: [Orbit]) {
+  for orbit in orbits {
+    sizes = [orbit.tilt, orbit.swath, orbit.strip_width, orbit.spacing]
+    expect sizes.all(size => size.is_finite() and size >= 0.0)
+  }
+}
+
+// Where two fewer orbits fit in a day, so that a search up to there is small, but seldom empty.
+fn a_little_higher(planet: Planet, altitude: Positive) -> Positive {
+  if not planet.is_computable(altitude) { return altitude }
+  top = planet.ceiling(altitude, F64.max_value()) else return altitude
+  planet.altitude_for(planet.pace(altitude) - 2.0, altitude, top)
+}
+
 test "constants of any size give finite orbits or a refusal" (
   gm: Positive,
   radius: Positive,
   j2: planets.Bulge,
   rotation_hours: planets.Rotation,
   year_days: Positive,
-  altitude: Positive,
+  lowest: Positive,
   camera: Camera,
 ) {
   planet = Planet { gm, radius, j2, rotation_hours, year_days }
-  request = Request { planet, lowest: altitude, highest: altitude, camera, max_days: 3 }
-  for orbit in ranked_orbits(request) catch _ { [] } {
-    expect [orbit.tilt, orbit.swath, orbit.strip_width, orbit.spacing].all(x => x.is_finite())
+  highest = each(lowest, a_little_higher(planet, lowest))
+  expect_finite(ranked_orbits(Request { planet, lowest, highest, camera, max_days: 3 }) catch _ {
+    []
+  })
+}
+
+fn expect_found(planted: Planted, camera: Camera) {
+  listed = ranked_orbits(planted.request(camera))
+  orbit = listed.first_where(found => found.cycle == planted.cycle()) else panic("it was missed")
+  expect (orbit.altitude / planted.altitude()).is_near(1.0, 1e-7)
+  expect (orbit.tilt.cos() / planted.tilt_cosine()).is_near(1.0, 1e-11)
+  expect_finite(listed)
+}
+
+test "an orbit that's planted on a planet of any size is found, unless that's too extreme" (
+  planted: Planted,
+  camera: Camera,
+) {
+  if planted.is_too_extreme() {
+    expect ranked_orbits(planted.request(camera)) fails :too_extreme
+  } else {
+    expect_found(planted, camera)
   }
+}
+
+// The exponents of GM and the radius, just inside a limit and just outside it.
+table Limit | inside: (Int, Int) | outside: (Int, Int) {
+  heaviest  | (99, 0)            | (100, 0)
+  lightest  | (-100, -2)         | (-101, -2)
+  largest   | (99, 98)           | (99, 100)
+  smallest  | (-100, -99)        | (-100, -100)
+  fastest   | (99, -35)          | (99, -36)
+  slowest   | (-100, 31)         | (-100, 32)
+}
+
+fn planted_at(exponents: (Int, Int)) -> Planted {
+  (gm_exponent, radius_exponent) = exponents
+  Planted {
+    gm_exponent,
+    radius_exponent,
+    height_exponent: -1,
+    bulge_halvings: 0,
+    lean: 500,
+    orbits: 29,
+    days: 2,
+    is_backward: false,
+  }
+}
+
+test "the limits on a planet's size are where NOTES.md puts them" {
+  limit = each(Limit.all)
+  camera = each(
+    Camera.swath(5e-324),
+    Camera.swath(F64.max_value()),
+    Camera.field_of_view(1e-300),
+    Camera.field_of_view(180.0),
+  )
+  expect_found(planted_at(limit.inside), camera)
+  expect ranked_orbits(planted_at(limit.outside).request(camera)) fails :too_extreme
 }
 
 type Exponent = Int where -18 <= it <= 18

@@ -5,7 +5,7 @@ import ./cameras { Camera }
 import ./coverage
 import ./cycles
 import ./design { Orbit, Request }
-import ./worlds { World }
+import ./worlds { Planted, World }
 
 // Longitudes on the ground, in radians.
 data Stretch { west: F64, east: F64 }
@@ -126,6 +126,21 @@ test "each listed orbit's pictures cover as much of the equator as it says" {
 
   request = all_altitudes(world, camera, 2)
   for orbit in design.ranked_orbits(request) { expect_true_coverage(request, orbit) }
+}
+
+type Percent = Int where 1 <= it <= 100
+
+test "a made-up planet's orbit covers as much as it says" (
+  planted: Planted,
+  width: Percent,
+  is_angle: Bool,
+) {
+  if planted.is_too_extreme() { return }
+  widest = if is_angle { 180.0 } else { planted.planet().radius * pi }
+  request = planted.request(camera_of(widest * F64(width) / 100.0, is_angle))
+  listed = design.ranked_orbits(request)
+  orbit = listed.first_where(found => found.cycle == planted.cycle()) else panic("it was missed")
+  expect_true_coverage(request, orbit)
 }
 
 // On these orbits, the ground overtakes the place where the pictures meet the equator.

@@ -1,4 +1,8 @@
 // Planets for the tests to share. The real ones' constants are rough, and only serve as inputs.
+import math { tau }
+import ./cameras { Camera }
+import ./cycles { Cycle }
+import ./design { Request }
 import ./planets { Bulge, Planet, Positive, Rotation }
 
 // Uranus spins backward, and has orbits that take longer than its day. The sluggard spins forward
@@ -14,4 +18,79 @@ pub table World  | gm: Positive | radius: Positive | j2: Bulge  | hours: Rotatio
 
 pub fn World.planet(self) -> Planet {
   Planet { gm: @gm, radius: @radius, j2: @j2, rotation_hours: @hours, year_days: @year }
+}
+
+type Exponent = Int where -110 <= it <= 110
+type HeightExponent = Int where -6 <= it <= 2
+type Halvings = Int where 0 <= it <= 60
+type Thousandths = Int where 1 <= it <= 999
+type FewOrbits = Int where 1 <= it <= 60
+type FewDays = Int where 1 <= it <= 6
+
+// A planet of any size that's made up to suit one orbit, so that a search always has one to find.
+// It's worked out backward from the textbook's drift rates, and calls nothing of the program's.
+pub data Planted {
+  gm_exponent: Exponent,
+  radius_exponent: Exponent,
+  height_exponent: HeightExponent,  // of the altitude as a share of the radius
+  bulge_halvings: Halvings,         // from the largest J2 that's allowed
+  lean: Thousandths,                // minus the tilt's cosine
+  orbits: FewOrbits,
+  days: FewDays,
+  is_backward: Bool,
+}
+
+pub fn Planted.cycle(self) -> Cycle {
+  factor = @orbits.gcd(@days)
+  Cycle.of(@orbits / factor, @days / factor) else panic("it was put in lowest terms")
+}
+
+// The odd factors keep these off the program's limits, which are powers of ten.
+fn Planted.gm(self) -> F64 { 4.1 * 10.0.powi(@gm_exponent) }
+fn Planted.radius(self) -> F64 { 6.3 * 10.0.powi(@radius_exponent) }
+pub fn Planted.altitude(self) -> F64 { @radius() * 1.1 * 10.0.powi(@height_exponent) }
+
+pub fn Planted.tilt_cosine(self) -> F64 { -F64(@lean) / 1000.0 }
+
+pub fn Planted.planet(self) -> Planet {
+  j2 = 0.05.ldexp(-@bulge_halvings)
+  distance = @radius() + @altitude()
+  motion = @gm().sqrt() / distance.pow(1.5)
+  bulge = j2 * (@radius() / distance).powi(2)
+  cosine = @tilt_cosine()
+  node_rate = -1.5 * bulge * motion * cosine
+  perigee_rate = 0.75 * bulge * motion * (5.0 * cosine * cosine - 1.0)
+  anomaly_rate = motion + 0.75 * bulge * motion * (3.0 * cosine * cosine - 1.0)
+  day_rate = (perigee_rate + anomaly_rate) * F64(@days) / F64(@orbits)
+  spin = node_rate + if @is_backward { -day_rate } else { day_rate }
+  Planet {
+    gm: @gm(),
+    radius: @radius(),
+    j2,
+    rotation_hours: tau / spin / 3600.0,
+    year_days: tau / node_rate / 86400.0,
+  }
+}
+
+// Asks for the orbits from half the planted one's altitude upward.
+pub fn Planted.request(self, camera: Camera) -> Request {
+  Request {
+    planet: @planet(),
+    lowest: @altitude() / 2.0,
+    highest: F64.max_value(),
+    camera,
+    max_days: @days,
+  }
+}
+
+// The limits that NOTES.md gives. The rates are the Sun's, the ground's and the plane's fastest.
+pub fn Planted.is_too_extreme(self) -> Bool {
+  planet = @planet()
+  lowest = @altitude() / 2.0
+  distance = planet.radius + lowest
+  sun = tau / 86400.0 / planet.year_days
+  ground = (tau / 3600.0 / planet.rotation_hours - sun).abs()
+  drift =
+    1.5 * planet.j2 * (planet.radius / distance).powi(2) * planet.gm.sqrt() / distance.pow(1.5)
+  [planet.gm, planet.radius, lowest, sun, ground, drift].any(size => size < 1e-100 or size > 1e100)
 }
