@@ -85,36 +85,60 @@ pub fn Planet.pace(self, altitude: F64) -> F64 {
   @mean_motion(altitude) * (1.0 + speedup) / @ground_rate().abs()
 }
 
+// The next float up. No altitude lies between the two.
+pub spec fn just_above(altitude: F64) -> F64 { F64.from_ordered_bits(altitude.ordered_bits() +% 1) }
+
+// Whether this is where the altitudes that can follow the Sun end, or else where the range does.
+pub spec fn Planet.is_ceiling(self, altitude: F64, high: F64) -> Bool {
+  @can_follow_sun(altitude) and (altitude == high or not @can_follow_sun(just_above(altitude)))
+}
+
 // The highest altitude from `low` to `high` that can follow the Sun, or none if even `low` can't.
-pub fn Planet.ceiling(self, low: F64, high: F64) -> F64? {
+pub fn Planet.ceiling(self, low: Positive, high: Positive) -> Positive? {
   require low <= high
-  claim if result is some(altitude) { low <= altitude <= high }
+  claim (result is not none) == @can_follow_sun(low)
+  claim if result is some(altitude) { low <= altitude <= high and @is_ceiling(altitude, high) }
+  claim if @can_follow_sun(low) and @can_follow_sun(high) { result == high }
 
   if not @can_follow_sun(low) { return none }
   highest_where(low, high, altitude => @can_follow_sun(altitude))
 }
 
+// Whether the planet's pace falls through this one here, as nearly as floats can say. A pace that
+// rounding has put outside the range gets the end that it's past.
+pub spec fn Planet.passes_pace(self, pace: F64, altitude: F64, low: F64, high: F64) -> Bool {
+  (altitude == low or @pace(altitude) >= pace)
+    and (altitude == high or not (@pace(just_above(altitude)) >= pace))
+}
+
 // Solves for the altitude that has this pace. Each altitude is tried at its own tilt, so the
 // answer holds the local time too. The pace has to lie between those at `high` and `low`.
-pub fn Planet.altitude_for(self, pace: F64, low: F64, high: F64) -> F64 {
+pub fn Planet.altitude_for(self, pace: F64, low: Positive, high: Positive) -> Positive {
   require low <= high
-  claim low <= result <= high
+  claim low <= result <= high and @passes_pace(pace, result, low, high)
 
   highest_where(low, high, altitude => @pace(altitude) >= pace)
 }
 
-// Halves the range until no float is left inside it, to find where `holds` stops being true.
-fn highest_where(low: F64, high: F64, holds: fn(F64) -> Bool) -> F64 {
+// Halves the range until no float is left inside it, to find where `holds` stops being true. It
+// goes by the floats' positions in their order, so that no rounding can end the search early.
+fn highest_where(low: Positive, high: Positive, holds: fn(F64) -> Bool) -> Positive {
   require low <= high
   claim low <= result <= high
+  claim result == low or holds(result)
+  claim if holds(high) { result == high }
+  claim result == high or not holds(just_above(result))
 
   if holds(high) { return high }
-  var below = low, above = high
-  loop {
-    invariant low <= below and below <= high and above <= high
+  var below = low.ordered_bits(), above = high.ordered_bits()
+  while above - below > 1 {
+    invariant low.ordered_bits() <= below <= above <= high.ordered_bits()
+    invariant below == low.ordered_bits() or holds(F64.from_ordered_bits(below))
+    invariant not holds(F64.from_ordered_bits(above))
 
-    middle = below + (above - below) / 2.0
-    if not (below < middle < above) { return below }
-    if holds(middle) { below = middle } else { above = middle }
+    middle = below + (above - below) / 2
+    if holds(F64.from_ordered_bits(middle)) { below = middle } else { above = middle }
   }
+
+  F64.from_ordered_bits(below)
 }
