@@ -43,23 +43,38 @@ pub data Paces { slowest: F64, fastest: F64 }
 
 // Whether the orbits in so many days can be counted. The functions below panic if they can't.
 pub fn Paces.is_countable(self, days: Count) -> Bool {
+  claim result == (is_count_sized(@slowest, days) and is_count_sized(@fastest, days))
+
   [@slowest, @fastest].all(pace => 0.0 <= pace * F64(days) <= F64(max_count))
 }
 
+// A request is only too large to count if it could have over 2^53 orbits.
+pub spec fn is_count_sized(pace: F64, days: Count) -> Bool {
+  0.0 <= pace * F64(days) <= 9007199254740992.0
+}
+
 // The two ends of the range of whole orbits that fit in so many days.
-pub fn Paces.fewest_orbits(self, days: Count) -> Count {
-  max((@slowest * F64(days)).ceil(), 1.0).to_int(1, max_count) else panic("too many orbits")
+fn Paces.fewest_orbits(self, days: Count) -> Count {
+  claim every orbits: Count { (orbits >= result) == (F64(orbits) >= @slowest * F64(days)) }
+
+  least = @slowest * F64(days)
+  whole = whole_orbits(least)
+  if F64(whole) < least { whole + 1 } else { max(whole, 1) }
 }
 
-pub fn Paces.most_orbits(self, days: Count) -> Int {
+fn Paces.most_orbits(self, days: Count) -> Int {
   claim 0 <= result <= max_count
+  claim every orbits: Count { (orbits <= result) == (F64(orbits) <= @fastest * F64(days)) }
 
-  (@fastest * F64(days)).floor().to_int(0, max_count) else panic("too many orbits")
+  whole_orbits(@fastest * F64(days))
 }
 
+fn whole_orbits(orbits: F64) -> Int { orbits.to_int(0, max_count) else panic("too many orbits") }
+
+// Whether the cycle is short enough, and has as many orbits as some pace in the range would fly.
 pub spec fn fits(paces: Paces, max_days: Count, cycle: Cycle) -> Bool {
   cycle.days <= max_days
-    and paces.fewest_orbits(cycle.days) <= cycle.orbits <= paces.most_orbits(cycle.days)
+    and paces.slowest * F64(cycle.days) <= F64(cycle.orbits) <= paces.fastest * F64(cycle.days)
 }
 
 // Lists the cycles of at most `max_days` whose pace is in the range, shortest first.
