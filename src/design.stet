@@ -40,13 +40,27 @@ pub fn ranked_orbits(request: Request) -> List<Orbit> {
 
   claim if succeeds { result.size > 0 and is_ranked(result) }
 
-  // No cycle is missed whose pace is between those at the two ends of the range.
-  claim if succeeds and request.planet.ceiling(request.lowest, request.highest) is some(top) {
+  // A cycle whose pace is between those at the two ends of the range is never missed or refused,
+  // and no other is listed.
+  spec top = request.planet.ceiling(request.lowest, request.highest)
+  claim if succeeds { top is some(altitude) and is_searchable(request, altitude) }
+  claim if top is some(altitude) and is_searchable(request, altitude) {
     every cycle: Cycle {
-      if cycles.fits(paces_up_to(request, top), request.max_days, cycle) {
-        any orbit in result { orbit.cycle == cycle }
-      }
+      is_in_range(request, altitude, cycle)
+        == (succeeds and any orbit in result { orbit.cycle == cycle })
     }
+  }
+
+  // Each refusal gives a true reason.
+  claim (fails :no_days) == not request.planet.has_days()
+  claim if fails :cannot_follow_sun { not request.planet.can_follow_sun(request.lowest) }
+  claim if fails :too_extreme {
+    not request.planet.is_computable(request.lowest)
+      or (top is some(altitude) and not is_searchable(request, altitude))
+  }
+
+  claim if fails :no_cycle {
+    top is some(altitude) and every cycle: Cycle { not is_in_range(request, altitude, cycle) }
   }
 
   planet = request.planet
@@ -61,6 +75,23 @@ pub fn ranked_orbits(request: Request) -> List<Orbit> {
   if orbits.is_empty() { fail Refusal.no_cycle }
   rank(edit orbits)
   orbits
+}
+
+// Whether the planet has days, and the numbers up to the ceiling aren't too extreme.
+spec fn is_searchable(request: Request, ceiling: F64) -> Bool {
+  planet = request.planet
+  planet.has_days()
+    and planet.is_computable(request.lowest)
+    and cycles.is_count_sized(planet.pace(request.lowest), request.max_days)
+    and cycles.is_count_sized(planet.pace(ceiling), request.max_days)
+}
+
+// It asks the planet itself, so that it shares no slip with `paces_up_to`.
+spec fn is_in_range(request: Request, ceiling: F64, cycle: Cycle) -> Bool {
+  days = F64(cycle.days)
+  cycle.days <= request.max_days
+    and request.planet.pace(ceiling) * days <= F64(cycle.orbits)
+    and F64(cycle.orbits) <= request.planet.pace(request.lowest) * days
 }
 
 spec fn meets(request: Request, orbit: Orbit) -> Bool {
