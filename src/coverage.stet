@@ -9,6 +9,7 @@ pub type Coverage = Int where 0 <= it <= whole
 // which are `spacing` apart.
 pub fn of(half_width: F64, spacing: F64) -> Coverage {
   claim (result == whole) == (half_width + half_width >= spacing)
+  claim is_share(result, half_width + half_width, spacing)
 
   // Any place that's out of reach of the tracks on both sides of it rules out the label.
   claim every place: F64 {
@@ -21,6 +22,11 @@ pub fn of(half_width: F64, spacing: F64) -> Coverage {
 
   // The division may round a sliver of a gap away.
   min(share, whole - 1)
+}
+
+// Where there's a gap, coverage is the share of the spacing that a strip takes in, to a billionth.
+pub spec fn is_share(coverage: Coverage, width: F64, spacing: F64) -> Bool {
+  not (0.0 <= width < spacing) or (F64(coverage) - width / spacing * 1e9).abs() <= 1.001
 }
 
 pub fn label(coverage: Coverage) -> Str {

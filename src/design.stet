@@ -38,6 +38,10 @@ pub fn ranked_orbits(request: Request) -> List<Orbit> {
     every orbit in result { meets(request, orbit) }
   }
 
+  claim if succeeds {
+    every orbit in result { goes_round_if_full(request.planet, orbit) }
+  }
+
   claim if succeeds { result.size > 0 and is_ranked(result) }
 
   // A cycle whose pace is between those at the two ends of the range is never missed or refused,
@@ -49,6 +53,10 @@ pub fn ranked_orbits(request: Request) -> List<Orbit> {
       is_in_range(request, altitude, cycle)
         == (succeeds and any orbit in result { orbit.cycle == cycle })
     }
+  }
+
+  claim if succeeds and top is some(altitude) {
+    every orbit in result { is_solved(request, altitude, orbit) }
   }
 
   // Each refusal gives a true reason.
@@ -98,6 +106,25 @@ spec fn meets(request: Request, orbit: Orbit) -> Bool {
   request.lowest <= orbit.altitude <= request.highest
     and orbit.cycle.days <= request.max_days
     and (coverage.label(orbit.coverage) == "full") == (orbit.strip_width >= orbit.spacing)
+    and coverage.is_share(orbit.coverage, orbit.strip_width, orbit.spacing)
+}
+
+// The strips of an orbit that's labeled full reach all the way round the planet, whatever spacing
+// it carries. The prover only follows rounding on numbers of a middling size.
+spec fn goes_round_if_full(planet: Planet, orbit: Orbit) -> Bool {
+  if coverage.label(orbit.coverage) == "full" and 1e-30 <= planet.radius <= 1e30 {
+    orbit.strip_width * F64(orbit.cycle.orbits) >= 6.28318530717 * planet.radius
+  } else {
+    true
+  }
+}
+
+// The altitude is where the planet's pace is the cycle's, and the tilt is that altitude's own.
+spec fn is_solved(request: Request, ceiling: F64, orbit: Orbit) -> Bool {
+  pace = F64(orbit.cycle.orbits) / F64(orbit.cycle.days)
+  orbit.altitude <= ceiling
+    and request.planet.passes_pace(pace, orbit.altitude, request.lowest, ceiling)
+    and identical(orbit.tilt, request.planet.tilt(orbit.altitude))
 }
 
 fn paces_up_to(request: Request, ceiling: F64) -> Paces {
@@ -108,6 +135,7 @@ fn paces_up_to(request: Request, ceiling: F64) -> Paces {
 fn solve(request: Request, ceiling: F64, cycle: Cycle) -> Orbit {
   require request.lowest <= ceiling <= request.highest, cycle.days <= request.max_days
   claim result.cycle == cycle and meets(request, result)
+  claim is_solved(request, ceiling, result) and goes_round_if_full(request.planet, result)
 
   planet = request.planet
   altitude = planet.altitude_for(cycle.orbits_per_day(), request.lowest, ceiling)
@@ -116,6 +144,8 @@ fn solve(request: Request, ceiling: F64, cycle: Cycle) -> Orbit {
   ground_turn = (if planet.tracks_move_west() { 1.0 } else { -1.0 }) / cycle.orbits_per_day()
   half_width = planet.radius * cameras.equator_span(reach, tilt, ground_turn) / 2.0
   spacing = planet.radius * tau / F64(cycle.orbits)
+  proof tracks_go_round(planet.radius, cycle.orbits, half_width + half_width)
+
   Orbit {
     cycle,
     altitude,
@@ -125,6 +155,16 @@ fn solve(request: Request, ceiling: F64, cycle: Cycle) -> Orbit {
     spacing,
     coverage: coverage.of(half_width, spacing),
   }
+}
+
+proof fn tracks_go_round(radius: F64, tracks: Count, width: F64) {
+  claim if 1e-30 <= radius <= 1e30 and width >= radius * tau / F64(tracks) {
+    width * F64(tracks) >= 6.28318530717 * radius
+  }
+
+  spacing = radius * tau / F64(tracks)
+  prove if 1e-30 <= radius <= 1e30 { spacing * F64(tracks) >= 6.28318530717 * radius }
+  prove if width >= spacing and spacing > 0.0 { width * F64(tracks) >= spacing * F64(tracks) }
 }
 
 // Coverage comes first. Then the lower orbit wins, since the same camera sees finer detail from it.
