@@ -1,5 +1,5 @@
 import ./planets { earth }
-import ./worlds { Planted }
+import ./worlds { Planted, World }
 
 const landsat = Request {
   planet: earth,
@@ -58,26 +58,6 @@ test "a request that nothing meets is refused with the reason" {
 type Kilometers = Int where 100 <= it <= 6500
 type FewDays = Int where 1 <= it <= 6
 
-// The textbook's way: from Kepler's radius, correct the tilt and the radius in turn. It returns
-// the altitude and the tilt's cosine, and calls nothing of the program's.
-fn textbook_orbit(orbits: Int, days: Int) -> (F64, F64)? {
-  gm = 398600.4418
-  radius = 6378.137
-  wanted = tau * F64(orbits) / (F64(days) * 86400.0)
-  var motion = wanted, distance = 0.0, cosine = 0.0
-  for _ in 0..20 {
-    distance = (gm / (motion * motion)).cbrt()
-    bulge = 0.00108263 * (radius / distance).powi(2)
-    cosine = -tau / (365.2421897 * 86400.0) / (1.5 * bulge * motion)
-    if cosine < -1.1 { return none }
-    perigee_drift = 0.75 * bulge * (5.0 * cosine * cosine - 1.0)
-    anomaly_drift = 0.75 * bulge * (3.0 * cosine * cosine - 1.0)
-    motion = wanted / (1.0 + perigee_drift + anomaly_drift)
-  }
-
-  if cosine < -1.0 { none } else { (distance - radius, cosine) }
-}
-
 test "the list has just the orbits that a textbook search finds" (
   one: Kilometers,
   other: Kilometers,
@@ -94,7 +74,7 @@ test "the list has just the orbits that a textbook search finds" (
   for days in 1..=max_days {
     for orbits in 1..=18 * days {
       if orbits.gcd(days) > 1 { continue }
-      (altitude, cosine) = textbook_orbit(orbits, days) else continue
+      (altitude, cosine) = World.earth.textbook_orbit(orbits, days) else continue
       if altitude < lowest or altitude > highest { continue }
       count += 1
       expect listed.any(orbit => {

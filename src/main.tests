@@ -1,5 +1,8 @@
 // These tests run the real main on a simulated machine.
+import math { tau }
 import server/scenarios { CommandResult, run_command }
+import ./pictures
+import ./worlds { World }
 
 const range = "--min-altitude 600 --max-altitude 800"
 
@@ -89,6 +92,84 @@ test "another planet's constants are used" with scenarios {
       run_command("{mars} --min-altitude 250 --max-altitude 350 --max-days 1 --swath 30").stdout
     expect output.contains("a day lasts 24.660 h\n")
     expect output.contains("13/1")
+  })
+}
+
+fn number(word: Str) -> F64 { word.trim_suffix("%").to_float() else panic("not a number") }
+
+// Checks one printed row against the textbook's orbit, and the pictures that are taken from it.
+fn expect_true_row(world: World, request: Request, row: Str) {
+  [_, name, altitude, tilt, _, spacing, overlap, percent, label, pixel] = row.words().list() else {
+    panic("not a row")
+  }
+
+  cycle = Cycle.read(name) else panic("not a cycle")
+  (true_altitude, cosine) = world.textbook_orbit(cycle.orbits, cycle.days) else panic("no orbit")
+  expect number(altitude).is_near(true_altitude, 0.0051)
+  expect number(tilt).is_near(cosine.acos().to_degrees(), 0.00051)
+  expect number(pixel).is_near(true_altitude / request.lowest, 0.00051)
+
+  true_spacing = tau * world.radius / F64(cycle.orbits)
+  expect number(spacing).is_near(true_spacing, 0.051)
+
+  circle = pictures.Circle { cycle, altitude: true_altitude, tilt: cosine.acos() }
+  covered = pictures.share_covered(request, circle)
+  if covered > 1.0 - 1e-9 {
+    expect (percent, label) == ("100.0%", "full") and overlap.starts_with("+")
+  } else {
+    expect (number(percent), label) == ((covered * 1000.0).floor() / 10.0, "gaps")
+    expect number(overlap).is_near((covered - 1.0) * true_spacing, 0.051)
+  }
+}
+
+// Each camera is wide enough for only some of the orbits, so that both labels are printed.
+table Survey     | world: World    | fov: F64 | max_days: Count | direction: Str {
+  earth          | :earth          | 30.0     | 4               | "westward"
+  backward_earth | :backward_earth | 30.0     | 4               | "eastward"
+  mars           | :mars           | 30.0     | 4               | "westward"
+  saturn         | :saturn         | 120.0    | 6               | "westward"
+  uranus         | :uranus         | 120.0    | 4               | "eastward"
+  sluggard       | :sluggard       | 10.0     | 1               | "eastward"
+}
+
+test "every planet's printed orbits are the textbook's, and cover what their pictures do"
+    with scenarios {
+  survey = each(Survey.all)
+  world = survey.world
+  request = Request {
+    planet: world.planet(),
+    lowest: world.radius * 0.05,
+    highest: world.radius * 0.5,
+    camera: :field_of_view(survey.fov),
+    max_days: survey.max_days,
+  }
+
+  var expected = Set<Text>()
+  for days in 1..=request.max_days {
+    for orbits in 1..=200 * days {
+      (altitude, _) = world.textbook_orbit(orbits, days) else continue
+      if orbits.gcd(days) == 1 and request.lowest <= altitude <= request.highest {
+        expected.add("{orbits}/{days}")
+      }
+    }
+  }
+
+  arguments = [
+    "--gm {world.gm} --radius {world.radius} --j2 {world.j2}",
+    "--rotation {world.hours} --year {world.year}",
+    "--min-altitude {request.lowest} --max-altitude {request.highest}",
+    "--max-days {request.max_days} --fov {survey.fov}",
+  ]
+  with_tool(() => {
+    output = run_command(arguments.join(" ")).stdout
+    rows = output.lines().filter(line => line.contains("% "))
+    for row in rows { expect_true_row(world, request, row) }
+    expect rows.size == expected.size and expected.all(name => output.contains(" {name} "))
+
+    full_count = output.count("% full")
+    expect 0 < full_count < rows.size
+    expect output.contains("Found {rows.size} orbits, {full_count} with full coverage\n")
+    expect output.contains("numbered {survey.direction} along the equator\n")
   })
 }
 

@@ -3,16 +3,21 @@
 import math { pi, tau }
 import ./cameras { Camera }
 import ./coverage
-import ./cycles
+import ./cycles { Cycle }
 import ./design { Orbit, Request }
 import ./worlds { Planted, World }
+
+// An orbit without its rating.
+pub data Circle { cycle: Cycle, altitude: F64, tilt: F64 }
+
+fn Orbit.circle(self) -> Circle { Circle { cycle: @cycle, altitude: @altitude, tilt: @tilt } }
 
 // Longitudes on the ground, in radians.
 data Stretch { west: F64, east: F64 }
 
 // Where the line of pixels meets the equator, as an angle east of the northward crossing, once the
 // craft is `along` past that crossing. It's none if the camera doesn't see that far to the side.
-fn sighting(request: Request, orbit: Orbit, along: F64) -> F64? {
+fn sighting(request: Request, orbit: Circle, along: F64) -> F64? {
   radius = request.planet.radius
   distance = radius + orbit.altitude
 
@@ -34,7 +39,7 @@ fn sighting(request: Request, orbit: Orbit, along: F64) -> F64? {
 }
 
 // How far past the crossing the equator is last in a picture. It's as long before that it's first.
-fn last_sighting(request: Request, orbit: Orbit) -> F64 {
+fn last_sighting(request: Request, orbit: Circle) -> F64 {
   var seen = 0.0, unseen = pi / 2.0
   for _ in 0..60 {
     middle = (seen + unseen) / 2.0
@@ -45,7 +50,7 @@ fn last_sighting(request: Request, orbit: Orbit) -> F64 {
 }
 
 // What each of the cycle's daylight passes takes in of the equator.
-fn stretches(request: Request, orbit: Orbit) -> List<Stretch> {
+fn stretches(request: Request, orbit: Circle) -> List<Stretch> {
   // The orbit's plane follows the Sun, and this is how the ground turns under it in one orbit.
   turns_per_hour = 1.0 / request.planet.rotation_hours - 1.0 / (request.planet.year_days * 24.0)
   turns = turns_per_hour.sign() * F64(orbit.cycle.days) / F64(orbit.cycle.orbits)
@@ -83,6 +88,10 @@ fn share_left_out(laid: [Stretch]) -> F64 {
   (left_out + max(tau - reached, 0.0)) / tau
 }
 
+pub fn share_covered(request: Request, orbit: Circle) -> F64 {
+  1.0 - share_left_out(stretches(request, orbit))
+}
+
 test "stretches are joined across longitude 0, and overlap counts once" {
   laid = [Stretch { west: -1.0, east: 1.0 }, Stretch { west: 0.5, east: 2.0 }]
   expect share_left_out(laid).is_near(1.0 - 3.0 / tau, 1e-15)
@@ -109,7 +118,7 @@ const sliver = 1e-9
 const scan_error = 1e-5
 
 fn expect_true_coverage(request: Request, orbit: Orbit) {
-  covered = 1.0 - share_left_out(stretches(request, orbit))
+  covered = share_covered(request, orbit.circle())
   if coverage.label(orbit.coverage) == "full" { expect covered > 1.0 - sliver }
   expect orbit.share().is_near(covered, scan_error)
 }
@@ -167,10 +176,10 @@ test "the narrowest camera that's labeled full leaves no gap, and a narrower one
     }
 
     just_enough = all_altitudes(world, camera_of(wide, is_angle), 4)
-    expect share_left_out(stretches(just_enough, orbit)) < sliver
+    expect share_left_out(stretches(just_enough, orbit.circle())) < sliver
 
     too_narrow = all_altitudes(world, camera_of(wide * 0.999999, is_angle), 4)
-    expect share_left_out(stretches(too_narrow, orbit)) > sliver
+    expect share_left_out(stretches(too_narrow, orbit.circle())) > sliver
   }
 }
 

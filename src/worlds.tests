@@ -20,6 +20,26 @@ pub fn World.planet(self) -> Planet {
   Planet { gm: @gm, radius: @radius, j2: @j2, rotation_hours: @hours, year_days: @year }
 }
 
+// The textbook's way: from Kepler's radius, correct the tilt and the radius in turn. It returns
+// the altitude and the tilt's cosine, and calls nothing of the program's.
+pub fn World.textbook_orbit(self, orbits: Int, days: Int) -> (F64, F64)? {
+  days_per_second = (1.0 / (@hours * 3600.0) - 1.0 / (@year * 86400.0)).abs()
+  wanted = tau * F64(orbits) / F64(days) * days_per_second
+  var motion = wanted, distance = 0.0, cosine = 0.0
+  for _ in 0..20 {
+    distance = (@gm / (motion * motion)).cbrt()
+    if distance < @radius / 2.0 { return none }  // So deep underground, the corrections diverge.
+    bulge = @j2 * (@radius / distance).powi(2)
+    cosine = -tau / (@year * 86400.0) / (1.5 * bulge * motion)
+    if cosine < -1.1 { return none }
+    perigee_drift = 0.75 * bulge * (5.0 * cosine * cosine - 1.0)
+    anomaly_drift = 0.75 * bulge * (3.0 * cosine * cosine - 1.0)
+    motion = wanted / (1.0 + perigee_drift + anomaly_drift)
+  }
+
+  if cosine < -1.0 { none } else { (distance - @radius, cosine) }
+}
+
 type Exponent = Int where -110 <= it <= 110
 type HeightExponent = Int where -6 <= it <= 2
 type Halvings = Int where 0 <= it <= 60
