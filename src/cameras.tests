@@ -63,3 +63,9 @@ test "a pass that doubles back takes in all that a scan finds" {
   ground_turn = each(-0.9, -1.2, -2.0)
   expect equator_span(reach, tilt, ground_turn) > scanned_span(reach, tilt, ground_turn) - 0.003
 }
+
+type Halvings = Int where 0 <= it <= 1000
+
+test "rounding never takes a reach below 0" (degrees: FieldOfView, halvings: Halvings) {
+  expect Camera.field_of_view(degrees).reach(radius, radius.ldexp(-halvings)) >= 0.0
+}

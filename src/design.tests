@@ -174,6 +174,26 @@ test "the limits on a planet's size are where NOTES.md puts them" {
   expect ranked_orbits(planted_at(limit.outside).request(camera)) fails :too_extreme
 }
 
+test "the radius and the bulge's drift have limits of their own" {
+  speck = Planet { ..earth, gm: 1e-100, radius: 1e-101, rotation_hours: 1e-98, year_days: 1e-95 }
+  request = Request { ..landsat, planet: speck, lowest: 1e-99, highest: 1e-99, max_days: 1 }
+  expect ranked_orbits(request) fails :too_extreme
+  expect ranked_orbits(Request {
+    ..request,
+    planet: Planet { ..speck, radius: 1e-100 },
+  }) fails :no_cycle
+
+  expect ranked_orbits(Request {
+    ..landsat,
+    planet: Planet { ..earth, j2: 1e-98 },
+  }) fails :too_extreme
+
+  expect ranked_orbits(Request {
+    ..landsat,
+    planet: Planet { ..earth, j2: 1e-96 },
+  }) fails :cannot_follow_sun
+}
+
 type Exponent = Int where -18 <= it <= 18
 
 test "a scale model of Earth has Earth's cycles" (

@@ -65,6 +65,12 @@ test "--cycle chooses whose strips are printed, from all the orbits found" with 
     expect output.contains("Strip order for 233/16:")
     expect output.contains("Day  1  8  15  6  13  4  11  2  9  16   7  14   5  12   3  10\n")
     expect run_command("{request} --cycle 14/1") == refused(1, "14/1 isn't among the orbits found")
+
+    // Each has one of its numbers in common with 233/16.
+    for near in ["233/15", "241/16"] {
+      expect run_command("{request} --cycle {near}")
+        == refused(1, "{near} isn't among the orbits found")
+    }
   })
 }
 
@@ -85,6 +91,33 @@ test "a gap of a few meters is shown as a gap" with scenarios {
   })
 }
 
+// Halves the range of swaths until the two that are left are neighboring floats.
+test "the thinnest gap that there can be is printed as a gap" with scenarios {
+  var narrow = 168.0, wide = 169.0
+  while narrow.nextafter(wide) < wide {
+    middle = (narrow + wide) / 2.0
+    request = Request {
+      planet: earth,
+      lowest: 699.0,
+      highest: 700.0,
+      camera: :swath(middle),
+      max_days: 16,
+    }
+
+    orbit = design.ranked_orbits(request)[0]
+    if orbit.strip_width < orbit.spacing { narrow = middle } else { wide = middle }
+  }
+
+  with_tool(() => {
+    command = "--min-altitude 699 --max-altitude 700 --max-days 16 --swath"
+    with_gap = run_command("{command} {narrow}").stdout
+    expect with_gap.contains(" 0 with full coverage\n") and with_gap.contains("-0.0  99.9% gaps")
+
+    without = run_command("{command} {wide}").stdout
+    expect without.contains(" 1 with full coverage\n") and without.contains("+0.0  100.0% full")
+  })
+}
+
 test "another planet's constants are used" with scenarios {
   mars = "--gm 42828.37 --radius 3396.19 --j2 0.00195545 --rotation 24.622962 --year 686.9726"
   with_tool(() => {
@@ -98,8 +131,11 @@ test "another planet's constants are used" with scenarios {
 fn number(word: Str) -> F64 { word.trim_suffix("%").to_float() else panic("not a number") }
 
 // Checks one printed row against the textbook's orbit, and the pictures that are taken from it.
-fn expect_true_row(world: World, request: Request, row: Str) {
-  [_, name, altitude, tilt, _, spacing, overlap, percent, label, pixel] = row.words().list() else {
+// Returns the share of the equator that they cover, and the altitude.
+fn expect_true_row(survey: Survey, request: Request, row: Str) -> (F64, F64) {
+  world = survey.world
+  [_, name, altitude, tilt, swath, spacing, overlap, percent, label, pixel] = row.words()
+      .list() else {
     panic("not a row")
   }
 
@@ -108,6 +144,19 @@ fn expect_true_row(world: World, request: Request, row: Str) {
   expect number(altitude).is_near(true_altitude, 0.0051)
   expect number(tilt).is_near(cosine.acos().to_degrees(), 0.00051)
   expect number(pixel).is_near(true_altitude / request.lowest, 0.00051)
+
+  // The camera's edge ray meets the ground after `ray` km, unless it passes the horizon.
+  distance = world.radius + true_altitude
+  look = survey.fov.to_radians() / 2.0
+  square = world.radius.powi(2) - (distance * look.sin()).powi(2)
+  ray = distance * look.cos() - square.sqrt()
+  reach = if square < 0.0 {
+    (world.radius / distance).acos()
+  } else {
+    (ray * look.sin() / world.radius).asin()
+  }
+
+  expect number(swath).is_near(2.0 * world.radius * reach, 0.051)
 
   true_spacing = tau * world.radius / F64(cycle.orbits)
   expect number(spacing).is_near(true_spacing, 0.051)
@@ -120,6 +169,8 @@ fn expect_true_row(world: World, request: Request, row: Str) {
     expect (number(percent), label) == ((covered * 1000.0).floor() / 10.0, "gaps")
     expect number(overlap).is_near((covered - 1.0) * true_spacing, 0.051)
   }
+
+  (covered, true_altitude)
 }
 
 // Each camera is wide enough for only some of the orbits, so that both labels are printed.
@@ -132,7 +183,7 @@ table Survey     | world: World    | fov: F64 | max_days: Count | direction: Str
   sluggard       | :sluggard       | 10.0     | 1               | "eastward"
 }
 
-test "every planet's printed orbits are the textbook's, and cover what their pictures do"
+test "every planet's printed orbits are the textbook's, rated and ranked by their pictures"
     with scenarios {
   survey = each(Survey.all)
   world = survey.world
@@ -163,7 +214,8 @@ test "every planet's printed orbits are the textbook's, and cover what their pic
   with_tool(() => {
     output = run_command(arguments.join(" ")).stdout
     rows = output.lines().filter(line => line.contains("% "))
-    for row in rows { expect_true_row(world, request, row) }
+    truths = rows.map(row => expect_true_row(survey, request, row))
+    expect truths.map(((covered, altitude)) => (-covered.round_to(9), altitude)).is_sorted()
     expect rows.size == expected.size and expected.all(name => output.contains(" {name} "))
 
     full_count = output.count("% full")
@@ -195,6 +247,7 @@ table Mistake | arguments: Str                 | message: Str {
   infinite    | "--swath 1e999"                | "--swath has to be a number, such as 0.5 or 1e-8"
   too_wide    | "--fov 181"                    | "--fov: has to be above 0, and at most 180"
   no_bulge    | "--swath 1 --j2 0"             | "--j2: has to be above 0, and at most 0.05"
+  too_flat    | "--swath 1 --j2 0.0501"        | "--j2: has to be above 0, and at most 0.05"
   no_spin     | "--swath 1 --rotation 0"       | "--rotation: can't be 0"
   no_days     | "--swath 1 --max-days 0"       | "--max-days must be 1 to 9007199254740992"
 }

@@ -1,4 +1,4 @@
-import ./worlds { World }
+import ./worlds { Planted, World }
 
 const mars = World.mars.planet()
 
@@ -44,6 +44,22 @@ test "the pace falls all the way to the ceiling, even with the largest bulge" {
   ceiling = planet.ceiling(0.001, 1e6) else panic("the lowest orbit can follow the Sun")
   for step in 0..1000 {
     expect planet.pace(ceiling * F64(step) / 1000.0) > planet.pace(ceiling * F64(step + 1) / 1000.0)
+  }
+}
+
+// The proofs find where each of these stops. That it doesn't start again rests on this test.
+test "on a planet of any size, the pace and the bulge's pull only fall with height" (
+  planted: Planted,
+) {
+  if planted.is_too_extreme() { return }
+  planet = planted.planet()
+  lowest = planted.altitude() / 2.0
+  ceiling = planet.ceiling(lowest, F64.max_value()) else panic("the planted orbit follows the Sun")
+  for step in 0..100 {
+    lower = lowest + (ceiling - lowest) * F64(step) / 100.0
+    higher = lowest + (ceiling - lowest) * F64(step + 1) / 100.0
+    expect planet.can_follow_sun(lower) and planet.pace(lower) > planet.pace(higher)
+    expect not planet.can_follow_sun(ceiling * (1.0 + 1e-6 * 1.5.powi(step)))
   }
 }
 

@@ -31,11 +31,15 @@ test "the printed order has each strip once, on the day that the pattern gives" 
   pattern = neighbors(cycle).lines().filter(line => line.contains("Day")).flat_map(numbers)
   expect pattern.size == min(orbits, days)
 
+  headings = neighbors(cycle).lines().filter(line => line.contains("Strip")).flat_map(numbers)
+  expect headings == List.filled_by(pattern.size, index => index + 1)
+
   var printed = List<Int>()
   for line in daily_passes(cycle).lines()[1..] {
     (day, some(listed)) = line.cut(':') else panic("no colon")
     for strip in numbers(listed) {
       expect numbers(day) == [pattern[(strip - 1) % days]]
+      expect numbers(day) == [printed.size * days / orbits + 1]
       expect strip == printed.size * days % orbits + 1
       printed.push(strip)
     }

@@ -27,5 +27,13 @@ expect_text err 'the bulge is too weak'
 expect_exit 2 --min-altitude 600
 expect_text err 'is needed'
 
+# Every write to /dev/full fails, as on a full disk.
+if [ -e /dev/full ]; then
+  code=0
+  "$PROGRAM" --min-altitude 600 --max-altitude 800 --max-days 16 --swath 185 > /dev/full 2> err || code=$?
+  [ "$code" = 3 ] || { echo "expected exit code 3 for lost output, but got $code"; exit 1; }
+  expect_text err 'the output is incomplete'
+fi
+
 expect_exit 0 --help
 expect_text out usage
