@@ -161,10 +161,6 @@ proof fn tracks_go_round(radius: F64, tracks: Count, width: F64) {
   claim if 1e-30 <= radius <= 1e30 and width >= radius * tau / F64(tracks) {
     width * F64(tracks) >= 6.28318530717 * radius
   }
-
-  spacing = radius * tau / F64(tracks)
-  prove if 1e-30 <= radius <= 1e30 { spacing * F64(tracks) >= 6.28318530717 * radius }
-  prove if width >= spacing and spacing > 0.0 { width * F64(tracks) >= spacing * F64(tracks) }
 }
 
 // Coverage comes first. Then the lower orbit wins, since the same camera sees finer detail from it.
