@@ -20,9 +20,11 @@
 ## Other rules
 - A day is the planet's own, from noon to noon. Day 1 begins as the first strip crosses the equator.
 - Strips are numbered from the first one flown, in the direction that the track moves from one orbit
-  to the next. That's westward on Earth, and eastward on a planet that spins backward.
+  to the next. That's westward on Earth, and eastward on a planet that spins backward or more slowly
+  than it goes round the Sun.
 - The camera looks straight down, isn't steered to follow the ground track, and sees no farther than
   the horizon, whatever width is given.
+- Coverage is compared in billionths of the equator, so orbits that differ by less may rank as a tie.
 - Both ends of the altitude range count. Any part of it that's too high to hold a local time is left out.
 - `--top` shortens only the table. The count and `--cycle` still go by all the orbits found, and a
   `--cycle` that isn't among them exits with 1.

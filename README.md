@@ -48,23 +48,43 @@ It exits with 1 if no orbit fits, 2 for a mistake in the options, and 3 if outpu
 - **Pixel** is the ground under one pixel, straight down. Without `--pixel-angle`, it's a multiple
   of the size at `--min-altitude`.
 
-The model has the bulge (J2) to first order, and no drag, terrain or pointing error, so leave some
-overlap to spare. Time and memory grow with the square of `--max-days`. For Earth from 400 to
-1,000 km, 365 days take 0.2 s, and 3,000 days take 13 s and 2.7 GB.
+The model has the bulge (J2) to first order, and takes its pictures from the mean altitude, which a
+real craft is a few km off. It has no drag, terrain or pointing error, so leave some overlap to spare.
+Time and memory grow with the square of `--max-days`. For Earth from 400 to 1,000 km, 365 days take
+0.2 s, and 3,000 days take 13 s and 2.7 GB.
 
 ## What's proved, and what's tested
-Proved, for every list of orbits that the search returns:
+The proofs are about the search and the strip order, and stop before the printing. They take the
+formulas of physics as given, and don't rule out a panic or running out of memory.
+
+Proved:
 - Each cycle is in lowest terms, is no longer than you allowed, and is listed only once.
-- Each altitude is within your range.
 - A cycle's strip order visits every track exactly once.
 - An orbit is labeled full just when its strips are at least as wide along the equator as their
-  spacing. Working out that width and spacing is only tested.
+  spacing. Otherwise its coverage is their share of the spacing, to a billionth. Working out that
+  width and spacing is only tested.
+- The strip widths of a full orbit add up to the whole equator, less a trillionth or two for rounding,
+  for a radius from 1e-30 to 1e30 km.
 - No orbit is ranked above one with more coverage, or a lower one with as much.
-- No cycle is missed between the fewest and the most orbits that the altitudes allow. Working out
-  those two numbers is only tested.
+- The search runs from your lowest altitude up to a ceiling that can hold a local time. That's your
+  highest altitude, or else the next float up can't hold one.
+- A cycle that's short enough is listed just when its orbits per day are between those at the two
+  ends of the search. If there's such a cycle, the request isn't refused, unless the planet has no
+  days or the numbers are too extreme.
+- Each altitude is within your range, and has the tilt that the formula gives for it. It's where the
+  orbits per day fall through the cycle's, to the last float, or else it's an end of the search.
+- A refusal's reason is true. "The bulge is too weak" is proved of your lowest altitude. Telling
+  whether a planet has days, or has constants that are too extreme, is only tested.
 
 Only tested:
-- Altitude and tilt, against five real missions, a textbook solver and a step-by-step flight. In
-  that flight, five orbits hold their local time and their strips to 0.003 degrees a day.
-- The strips' width, against a scan along the orbit, and the percentage of coverage.
-- Reading the options, refusing a request, and all of the printing.
+- That the orbits per day and the bulge's pull only fall with height, so that nothing fits outside
+  the search and everything inside it can hold a local time. This is tried on made-up planets of
+  every size, each with an orbit planted on it that the search has to find.
+- The formulas for altitude and tilt, against five real missions, a textbook solver on six planets,
+  the planted orbits and a step-by-step flight. In that flight, five orbits hold their local time
+  and their strips to 0.003 degrees a day.
+- The strips' width and spacing, by laying each pass's pictures along the equator, on the six planets
+  and the made-up ones. They cover the listed share, and on the six, the narrowest camera that's
+  labeled full leaves no gap.
+- Reading the options, the exit codes and all of the printing. On the six planets, every printed row
+  is checked against the textbook solver and the pictures.
