@@ -73,8 +73,8 @@ Proved:
   days or the numbers are too extreme.
 - Each altitude is within your range, and has the tilt that the formula gives for it. It's where the
   orbits per day fall through the cycle's, to the last float, or else it's an end of the search.
-- A refusal's reason is true. "The bulge is too weak" is proved of your lowest altitude. Telling
-  whether a planet has days, or has constants that are too extreme, is only tested.
+- When the search refuses a request, its reason is true. "The bulge is too weak" is proved of your
+  lowest altitude. Telling whether a planet has days, or has too extreme constants, is only tested.
 
 Only tested:
 - That the orbits per day and the bulge's pull only fall with height, so that nothing fits outside
