@@ -118,6 +118,18 @@ test "the thinnest gap that there can be is printed as a gap" with scenarios {
   })
 }
 
+// In a step-by-step flight, 7/1 crosses the equator 2 km below its mean altitude, and 44/3 crosses
+// it 6 km above.
+test "the label goes by the height at which the craft crosses the equator" with scenarios {
+  with_tool(() => {
+    lower = run_command("--min-altitude 5100 --max-altitude 5200 --max-days 1 --fov 31.9").stdout
+    expect lower.contains(" 7/1 ") and lower.contains("Found 1 orbit, 0 with full coverage\n")
+
+    higher = run_command("--min-altitude 660 --max-altitude 670 --max-days 3 --fov 66.2").stdout
+    expect higher.contains(" 44/3 ") and higher.contains("Found 1 orbit, 1 with full coverage\n")
+  })
+}
+
 test "another planet's constants are used" with scenarios {
   mars = "--gm 42828.37 --radius 3396.19 --j2 0.00195545 --rotation 24.622962 --year 686.9726"
   with_tool(() => {
