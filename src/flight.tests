@@ -1,8 +1,10 @@
 // Flies designed orbits step by step under the planet's gravity, with none of the averaged
 // formulas that designed them, and looks at where and when they really cross the equator.
 import math { pi, tau }
+import sim
 import ./cycles { Count, Cycle }
 import ./design { Orbit, Request }
+import ./pictures { Percent }
 import ./planets { Planet }
 import ./strips
 import ./worlds { World }
@@ -115,4 +117,122 @@ test "a flown orbit holds its local time, and crosses its strips in the listed o
       expect (crossing.seconds / planet.day_seconds()).floor() == F64(pass.day)
     }
   }
+}
+
+fn dot(one: Vector, other: Vector) -> F64 {
+  one[0] * other[0] + one[1] * other[1] + one[2] * other[2]
+}
+
+fn length(vector: Vector) -> F64 { dot(vector, vector).sqrt() }
+
+fn cross(one: Vector, other: Vector) -> Vector {
+  [x, y, z] = one
+  [y * other[2] - z * other[1], z * other[0] - x * other[2], x * other[1] - y * other[0]]
+}
+
+const quarter_steps = 400
+
+// The flight from the equator to the orbit's northern tip. The rest of the orbit mirrors it.
+data Quarter { planet: Planet, seconds: F64 }
+
+fn Quarter.of(planet: Planet, cycle: Cycle) -> Quarter {
+  days_per_hour = (1.0 / planet.rotation_hours - 1.0 / (planet.year_days * 24.0)).abs()
+  Quarter { planet, seconds: 3600.0 / days_per_hour * F64(cycle.days) / F64(cycle.orbits) / 4.0 }
+}
+
+fn Quarter.step_seconds(self) -> F64 { @seconds / F64(quarter_steps) }
+
+// An aim is the distance, the speed and the tilt's cosine with which the craft leaves the equator.
+fn Quarter.path(self, aim: Vector) -> List<State> {
+  [distance, speed, cosine] = aim
+  velocity = [0.0, speed * cosine, speed * (1.0 - cosine * cosine).sqrt()]
+  var path: List<State> = [State { position: [distance, 0.0, 0.0], velocity }]
+  for at in 0..quarter_steps { path.push(step(@planet, path[at], @step_seconds())) }
+  path
+}
+
+// All three are 0 if the craft ends up flying level, a right angle from where the Sun has taken
+// the crossing. Then it holds its local time and retraces its track for good.
+fn Quarter.miss(self, aim: Vector) -> Vector {
+  path = @path(aim)
+  end = path[quarter_steps]
+  angle = tau * @seconds / (@planet.year_days * 86400.0)
+  crossing = [angle.cos(), angle.sin(), 0.0]
+  climb = end.velocity[2] / path[0].velocity[2]
+  [dot(crossing, end.position), cross(crossing, end.velocity)[2], climb]
+}
+
+// Corrects the listed orbit by Newton's method until it doesn't miss, as its operators would.
+fn Quarter.trimmed_launch(self, orbit: Orbit) -> State {
+  start = launch(@planet, orbit)
+  var aim = [start.position[0], length(start.velocity), orbit.tilt.cos()]
+  for _ in 0..6 {
+    miss = @miss(aim)
+    slopes = List.filled_by(3, part => {
+      var nudged = copy aim
+      nudged[part] *= 1.0 - 1e-7
+      moved(@miss(nudged), miss, -1.0)
+    })
+
+    for part in 0..3 {
+      others = cross(slopes[(part + 1) % 3], slopes[(part + 2) % 3])
+      aim[part] *= 1.0 + 1e-7 * dot(miss, others) / dot(slopes[part], others)
+    }
+  }
+
+  expect length(@miss(aim)) < 1e-6
+  @path(aim)[0]
+}
+
+// Where the line of pixels meets the equator, against the stars, or none if that's out of sight.
+fn sighting(request: Request, state: State) -> F64? {
+  heading = cross(cross(state.position, state.velocity), state.position)
+  direction = (-heading[0] / heading[1]).atan()
+  place = [direction.cos(), direction.sin(), 0.0]
+  apart = length(cross(place, state.position)).atan2(dot(place, state.position))
+  if pictures.is_seen(request, length(state.position), apart) { direction } else { none }
+}
+
+// How many km of the equator a pass of the trimmed orbit takes in.
+fn flown_width(request: Request, orbit: Orbit) -> F64 {
+  planet = request.planet
+  quarter = Quarter.of(planet, orbit.cycle)
+  var state = quarter.trimmed_launch(orbit), seconds = 0.0, farthest = 0.0
+
+  // The steps shorten to close in on the moment when the equator is last seen.
+  var wait = quarter.step_seconds() / 4.0
+  while wait > 1e-9 {
+    next = step(planet, state, wait)
+    if seconds + wait < quarter.seconds and sighting(request, next) is some(direction) {
+      state = next
+      seconds += wait
+      longitude = direction - tau * seconds / (planet.rotation_hours * 3600.0)
+      farthest = max(farthest, longitude.abs())
+    } else {
+      wait /= 2.0
+    }
+  }
+
+  2.0 * planet.radius * farthest
+}
+
+// Lists a world's orbits at all altitudes. The sluggard has a hundred that repeat in a day.
+fn survey(world: World, width: Percent, is_angle: Bool) -> Request {
+  widest = if is_angle { 180.0 } else { world.radius * pi }
+  camera = pictures.camera_of(widest * F64(width) / 100.0, is_angle)
+  pictures.all_altitudes(world, camera, if world is :sluggard { 1 } else { 4 })
+}
+
+// Being underrated by as much as 4 J2 takes a low orbit, and a camera that all but sees the
+// horizon.
+test "a steep orbit's strips are rated at the width that they have in flight, or just under" (
+  world: World,
+  width: Percent,
+  is_angle: Bool,
+) {
+  request = survey(world, width, is_angle)
+  steep = design.ranked_orbits(request).filter(orbit => orbit.tilt.to_degrees() <= 110.0)
+  orbit = steep[Sim.below(steep.size)]
+  share = orbit.strip_width / flown_width(request, orbit)
+  expect 1.0 - 4.0 * world.j2 < share < 1.0 + 1e-7
 }

@@ -15,27 +15,29 @@ fn Orbit.circle(self) -> Circle { Circle { cycle: @cycle, altitude: @altitude, t
 // Longitudes on the ground, in radians.
 data Stretch { west: F64, east: F64 }
 
+// Whether the camera, at this distance from the planet's center, sees a place that's `apart` round
+// the planet from the one below it.
+pub fn is_seen(request: Request, distance: F64, apart: F64) -> Bool {
+  radius = request.planet.radius
+  if distance * apart.cos() < radius { return false }  // It's below the horizon.
+
+  match request.camera {
+    :swath(width) => radius * apart <= width / 2.0
+    :field_of_view(degrees) =>
+      (radius * apart.sin()).atan2(distance - radius * apart.cos()).to_degrees() <= degrees / 2.0
+  }
+}
+
 // Where the line of pixels meets the equator, as an angle east of the northward crossing, once the
 // craft is `along` past that crossing. It's none if the camera doesn't see that far to the side.
 fn sighting(request: Request, orbit: Circle, along: F64) -> F64? {
-  radius = request.planet.radius
-  distance = radius + orbit.altitude
-
   // The line is square to the craft's heading, and so is the place's direction from the center.
   heading = [-along.sin(), along.cos() * orbit.tilt.cos()]
   direction = (-heading[0] / heading[1]).atan()
   below = [along.cos(), along.sin() * orbit.tilt.cos(), along.sin() * orbit.tilt.sin()]
   chord = (direction.cos() - below[0]).hypot(direction.sin() - below[1]).hypot(below[2])
   apart = 2.0 * (chord / 2.0).asin()
-  if distance * apart.cos() < radius { return none }  // It's below the horizon.
-
-  is_seen = match request.camera {
-    :swath(width) => radius * apart <= width / 2.0
-    :field_of_view(degrees) =>
-      (radius * apart.sin()).atan2(distance - radius * apart.cos()).to_degrees() <= degrees / 2.0
-  }
-
-  if is_seen { direction } else { none }
+  if is_seen(request, request.planet.radius + orbit.altitude, apart) { direction } else { none }
 }
 
 // How far past the crossing the equator is last in a picture. It's as long before that it's first.
@@ -99,7 +101,7 @@ test "stretches are joined across longitude 0, and overlap counts once" {
 }
 
 // The range goes past every world's highest orbit that can follow the Sun.
-fn all_altitudes(world: World, camera: Camera, max_days: cycles.Count) -> Request {
+pub fn all_altitudes(world: World, camera: Camera, max_days: cycles.Count) -> Request {
   Request {
     planet: world.planet(),
     lowest: world.radius / 100.0,
@@ -137,7 +139,7 @@ test "each listed orbit's pictures cover as much of the equator as it says" {
   for orbit in design.ranked_orbits(request) { expect_true_coverage(request, orbit) }
 }
 
-type Percent = Int where 1 <= it <= 100
+pub type Percent = Int where 1 <= it <= 100
 
 test "a made-up planet's orbit covers as much as it says" (
   planted: Planted,
@@ -183,7 +185,7 @@ test "the narrowest camera that's labeled full leaves no gap, and a narrower one
   }
 }
 
-fn camera_of(width: F64, is_angle: Bool) -> Camera {
+pub fn camera_of(width: F64, is_angle: Bool) -> Camera {
   if is_angle { :field_of_view(width) } else { :swath(width) }
 }
 
