@@ -24,6 +24,8 @@
   than it goes round the Sun.
 - The camera looks straight down, isn't steered to follow the ground track, and sees no farther than
   the horizon, whatever width is given.
+- A pass is rated at the least height that the craft has while the equator is in its pictures. An
+  orbit so low that this is underground is still listed, and covers nothing.
 - Coverage is compared in billionths of the equator, so orbits that differ by less may rank as a tie.
 - Both ends of the altitude range count. Any part of it that's too high to hold a local time is left out.
 - `--top` shortens only the table. The count and `--cycle` still go by all the orbits found, and a

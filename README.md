@@ -13,10 +13,10 @@ the orbits by coverage and resolution, and prints the order in which strips get 
 
     Rank        Cycle  Altitude    Tilt  Swath  Spacing  Overlap     Coverage   Pixel
           orbits/days        km     deg     km       km       km                    m
-       1         59/4    639.35  97.943  751.5    679.2    +86.6  100.0% full  27.172
-       2         43/3    774.99  98.498  914.6    932.0     +2.3  100.0% full  32.937
-       3         44/3    665.96  98.050  783.4    910.8   -112.1   87.6% gaps  28.303
-       4         29/2    719.95  98.270  848.2   1381.9   -516.2   62.6% gaps  30.598
+       1         59/4    639.35  97.943  758.6    679.2    +93.9  100.0% full  27.172
+       2         43/3    774.99  98.498  921.6    932.0     +9.5  100.0% full  32.937
+       3         44/3    665.96  98.050  790.5    910.8   -104.8   88.4% gaps  28.303
+       4         29/2    719.95  98.270  855.3   1381.9   -509.0   63.1% gaps  30.598
 
     Strip order for 59/4: 59 strips, numbered westward along the equator
 
@@ -42,14 +42,16 @@ It exits with 1 if no orbit fits, 2 for a mistake in the options, and 3 if outpu
 
 ## Reading the table
 - **Altitude** is the orbit's mean radius less the planet's radius at the equator.
+- **Swath** is the picture's width at the equator, where the bulge holds the craft a few km off that
+  altitude.
 - **Spacing** is between neighboring tracks along the equator. **Overlap** is what neighboring strips
   share there, and is negative for a gap. A pass slants, so it takes in a little more than its swath.
 - **Coverage** is of the equator, by daylight passes alone, rounded down. It says nothing of the poles.
-- **Pixel** is the ground under one pixel, straight down. Without `--pixel-angle`, it's a multiple
-  of the size at `--min-altitude`.
+- **Pixel** is the ground under one pixel, straight down from the mean altitude. Without
+  `--pixel-angle`, it's a multiple of the size at `--min-altitude`.
 
-The model has the bulge (J2) to first order, and takes its pictures from the mean altitude, which a
-real craft is a few km off. It has no drag, terrain or pointing error, so leave some overlap to spare.
+The model has the bulge (J2) to first order. It has no drag, terrain or pointing error, so leave some
+overlap to spare.
 Time and memory grow with the square of `--max-days`. For Earth from 400 to 1,000 km, 365 days take
 0.2 s, and 3,000 days take 13 s and 2.7 GB.
 

@@ -14,8 +14,8 @@ pub type Camera =
   | field_of_view(FieldOfView)  // degrees from edge to edge
 
 // The angle at the planet's center from the track to a picture's edge, which stops at the horizon.
-pub fn Camera.reach(self, radius: F64, altitude: F64) -> F64 {
-  distance = radius + altitude
+pub fn Camera.reach(self, radius: F64, height: F64) -> F64 {
+  distance = radius + height
   horizon = (radius / distance).acos()
   match self {
     :swath(width) => min(width / radius / 2.0, horizon)
@@ -26,6 +26,11 @@ pub fn Camera.reach(self, radius: F64, altitude: F64) -> F64 {
       max(sine.asin() - look, 0.0)  // Rounding may take a reach of next to nothing below 0.
     }
   }
+}
+
+// The highest latitude from which a picture still takes in some of the equator.
+pub fn last_latitude(reach: F64, tilt: F64) -> F64 {
+  min(reach.tan() * tilt.cos().abs(), tilt.sin()).asin()
 }
 
 // The longitude that one pass takes in along the equator. A slanted pass takes in more than its

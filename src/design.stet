@@ -18,7 +18,7 @@ pub data Orbit {
   cycle: Cycle,
   altitude: Positive,
   tilt: F64,         // in radians
-  swath: F64,        // the picture's width on the ground
+  swath: F64,        // the picture's width on the ground, at the equator
   strip_width: F64,  // what a pass takes in along the equator
   spacing: F64,      // between neighboring tracks, along the equator
   coverage: Coverage,
@@ -140,7 +140,7 @@ fn solve(request: Request, ceiling: F64, cycle: Cycle) -> Orbit {
   planet = request.planet
   altitude = planet.altitude_for(cycle.orbits_per_day(), request.lowest, ceiling)
   tilt = planet.tilt(altitude)
-  reach = request.camera.reach(planet.radius, altitude)
+  reach = least_reach(request, altitude, tilt)
   ground_turn = (if planet.tracks_move_west() { 1.0 } else { -1.0 }) / cycle.orbits_per_day()
   half_width = planet.radius * cameras.equator_span(reach, tilt, ground_turn) / 2.0
   spacing = planet.radius * tau / F64(cycle.orbits)
@@ -155,6 +155,14 @@ fn solve(request: Request, ceiling: F64, cycle: Cycle) -> Orbit {
     spacing,
     coverage: coverage.of(half_width, spacing),
   }
+}
+
+// The craft sinks as it leaves the equator, so its last picture of that is the narrowest.
+fn least_reach(request: Request, altitude: F64, tilt: F64) -> F64 {
+  planet = request.planet
+  at_crossing = request.camera.reach(planet.radius, planet.height(altitude, 0.0))
+  latitude = cameras.last_latitude(at_crossing, tilt)
+  request.camera.reach(planet.radius, planet.height(altitude, latitude))
 }
 
 proof fn tracks_go_round(radius: F64, tracks: Count, width: F64) {

@@ -29,6 +29,17 @@ test "Landsat's gaps close at a swath of 168.6 km" {
   expect landsat_with(:swath(168.7)).coverage == coverage.whole
 }
 
+// Its published height at the equator is 705 km, though its mean altitude is 699.6.
+test "Landsat's 15 degrees take in what they do from its height at the equator" {
+  expect landsat_with(:field_of_view(15.0)).swath.is_near(185.9, 0.1)
+}
+
+test "an orbit that would cross the equator underground sees nothing" {
+  planted = Planted { ..planted_at((5, 3)), height_exponent: -3, lean: 900 }
+  listed = ranked_orbits(planted.request(each(Camera.swath(1e4), Camera.field_of_view(180.0))))
+  expect listed.any(orbit => orbit.cycle == planted.cycle() and orbit.coverage == 0)
+}
+
 test "full coverage comes first from the lowest up, and then the rest by coverage" {
   request = Request { ..landsat, camera: :swath(900.0), max_days: 4 }
   expect names(request) == ["59/4", "44/3", "43/3", "29/2"]

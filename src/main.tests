@@ -21,10 +21,10 @@ test "a camera's angle takes in more from higher up, so 43/3 is full and 44/3 is
 
     Rank        Cycle  Altitude    Tilt  Swath  Spacing  Overlap     Coverage   Pixel
           orbits/days        km     deg     km       km       km                    m
-       1         59/4    639.35  97.943  751.5    679.2    +86.6  100.0% full  27.172
-       2         43/3    774.99  98.498  914.6    932.0     +2.3  100.0% full  32.937
-       3         44/3    665.96  98.050  783.4    910.8   -112.1   87.6% gaps  28.303
-       4         29/2    719.95  98.270  848.2   1381.9   -516.2   62.6% gaps  30.598
+       1         59/4    639.35  97.943  758.6    679.2    +93.9  100.0% full  27.172
+       2         43/3    774.99  98.498  921.6    932.0     +9.5  100.0% full  32.937
+       3         44/3    665.96  98.050  790.5    910.8   -104.8   88.4% gaps  28.303
+       4         29/2    719.95  98.270  855.3   1381.9   -509.0   63.1% gaps  30.598
 
     Strip order for 59/4: 59 strips, numbered westward along the equator
 
@@ -158,7 +158,8 @@ fn expect_true_row(survey: Survey, request: Request, row: Str) -> (F64, F64) {
   expect number(pixel).is_near(true_altitude / request.lowest, 0.00051)
 
   // The camera's edge ray meets the ground after `ray` km, unless it passes the horizon.
-  distance = world.radius + true_altitude
+  circle = pictures.Circle { cycle, altitude: true_altitude, tilt: cosine.acos() }
+  distance = world.radius + pictures.at_least_height(request, circle).altitude
   look = survey.fov.to_radians() / 2.0
   square = world.radius.powi(2) - (distance * look.sin()).powi(2)
   ray = distance * look.cos() - square.sqrt()
@@ -173,7 +174,6 @@ fn expect_true_row(survey: Survey, request: Request, row: Str) -> (F64, F64) {
   true_spacing = tau * world.radius / F64(cycle.orbits)
   expect number(spacing).is_near(true_spacing, 0.051)
 
-  circle = pictures.Circle { cycle, altitude: true_altitude, tilt: cosine.acos() }
   covered = pictures.share_covered(request, circle)
   if covered > 1.0 - 1e-9 {
     expect (percent, label) == ("100.0%", "full") and overlap.starts_with("+")

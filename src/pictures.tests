@@ -1,5 +1,6 @@
 // Lays a listed orbit's pictures along the equator, and looks at what they leave out. It takes just
-// the cycle, altitude and tilt from the orbit, and uses none of the formulas that rated it.
+// the cycle, altitude and tilt from the orbit, and calls none of the code that rated it. They're
+// taken from the circle that NOTES.md rates an orbit by, which flight.tests compares with a flight.
 import math { pi, tau }
 import ./cameras { Camera }
 import ./coverage
@@ -51,6 +52,16 @@ fn last_sighting(request: Request, orbit: Circle) -> F64 {
   seen
 }
 
+// Moves the circle to the least height that the craft has while the equator is in its pictures.
+pub fn at_least_height(request: Request, orbit: Circle) -> Circle {
+  planet = request.planet
+  swing = planet.j2 * planet.radius / (1.0 + orbit.altitude / planet.radius)
+  middle = orbit.altitude - 0.75 * swing * (3.0 * orbit.tilt.cos().powi(2) - 1.0)
+  ripple = 0.25 * swing * orbit.tilt.sin().powi(2)
+  last = last_sighting(request, Circle { ..orbit, altitude: max(middle + ripple, 0.0) })
+  Circle { ..orbit, altitude: max(middle + ripple * (2.0 * last).cos(), 0.0) }
+}
+
 // What each of the cycle's daylight passes takes in of the equator.
 fn stretches(request: Request, orbit: Circle) -> List<Stretch> {
   // The orbit's plane follows the Sun, and this is how the ground turns under it in one orbit.
@@ -91,7 +102,7 @@ fn share_left_out(laid: [Stretch]) -> F64 {
 }
 
 pub fn share_covered(request: Request, orbit: Circle) -> F64 {
-  1.0 - share_left_out(stretches(request, orbit))
+  1.0 - share_left_out(stretches(request, at_least_height(request, orbit)))
 }
 
 test "stretches are joined across longitude 0, and overlap counts once" {
@@ -178,10 +189,10 @@ test "the narrowest camera that's labeled full leaves no gap, and a narrower one
     }
 
     just_enough = all_altitudes(world, camera_of(wide, is_angle), 4)
-    expect share_left_out(stretches(just_enough, orbit.circle())) < sliver
+    expect share_covered(just_enough, orbit.circle()) > 1.0 - sliver
 
     too_narrow = all_altitudes(world, camera_of(wide * 0.999999, is_angle), 4)
-    expect share_left_out(stretches(too_narrow, orbit.circle())) > sliver
+    expect share_covered(too_narrow, orbit.circle()) < 1.0 - sliver
   }
 }
 

@@ -79,6 +79,14 @@ fn Planet.tilt_cosine(self, altitude: F64) -> F64 {
 // The inclination that holds the local time, at an altitude that can follow the Sun.
 pub fn Planet.tilt(self, altitude: F64) -> F64 { @tilt_cosine(altitude).acos() }
 
+// How far the craft is outside the equator's radius as it passes this latitude, or 0 if it's
+// inside. The bulge holds a steep orbit above its mean altitude, and a flat one below.
+pub fn Planet.height(self, altitude: F64, latitude: F64) -> F64 {
+  swing = @j2 * @radius * (@radius / (@radius + altitude))
+  lift = 1.0 - 2.5 * @tilt_cosine(altitude).powi(2) - 0.5 * latitude.sin().powi(2)
+  max(altitude + swing * lift, 0.0)
+}
+
 // The orbits in a day at that tilt, from one northward crossing to the next. It falls with height.
 pub fn Planet.pace(self, altitude: F64) -> F64 {
   speedup = @bulge_effect(altitude) * (4.0 * @tilt_cosine(altitude).powi(2) - 1.0)
