@@ -130,6 +130,14 @@ test "the label goes by the height at which the craft crosses the equator" with 
   })
 }
 
+// To hold its local time in flight, 19/3 needs a tilt of 176.7 degrees, and then covers 58%.
+test "a nearly flat orbit isn't labeled full on the strength of its listed tilt" with scenarios {
+  with_tool(() => {
+    output = run_command("--min-altitude 500 --max-altitude 6000 --max-days 3 --swath 60").stdout
+    expect output.contains(" 19/3 ") and output.contains(", 0 with full coverage\n")
+  })
+}
+
 test "another planet's constants are used" with scenarios {
   mars = "--gm 42828.37 --radius 3396.19 --j2 0.00195545 --rotation 24.622962 --year 686.9726"
   with_tool(() => {
