@@ -236,3 +236,16 @@ test "a steep orbit's strips are rated at the width that they have in flight, or
   share = orbit.strip_width / flown_width(request, orbit)
   expect 1.0 - 4.0 * world.j2 < share < 1.0 + 1e-7
 }
+
+// The tilt is least sure on the flattest orbits, so their rating may be as little as half.
+test "no orbit's strips are rated wider than they are in flight" (
+  world: World,
+  width: Percent,
+  is_angle: Bool,
+) {
+  request = survey(world, width, is_angle)
+  listed = design.ranked_orbits(request).sorted_by(orbit => -orbit.tilt)
+  for at in [0, 1, 2, Sim.below(listed.size)] {
+    expect 0.5 < listed[at].strip_width / flown_width(request, listed[at]) < 1.0 + 1e-7
+  }
+}
