@@ -26,6 +26,8 @@
   the horizon, whatever width is given.
 - A pass is rated at the least height that the craft has while the equator is in its pictures. An
   orbit so low that this is underground is still listed, and covers nothing.
+- A pass is rated at its listed tilt or the steepest that it may really need, whichever covers less.
+  The steepest divides the tilt's cosine c by 1 + 7.5 J2 (c × planet's radius / orbit's radius)².
 - Coverage is compared in billionths of the equator, so orbits that differ by less may rank as a tie.
 - Both ends of the altitude range count. Any part of it that's too high to hold a local time is left out.
 - `--top` shortens only the table. The count and `--cycle` still go by all the orbits found, and a

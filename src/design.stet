@@ -142,7 +142,13 @@ fn solve(request: Request, ceiling: F64, cycle: Cycle) -> Orbit {
   tilt = planet.tilt(altitude)
   reach = least_reach(request, altitude, tilt)
   ground_turn = (if planet.tracks_move_west() { 1.0 } else { -1.0 }) / cycle.orbits_per_day()
-  half_width = planet.radius * cameras.equator_span(reach, tilt, ground_turn) / 2.0
+
+  // The strips have to meet at either end of the tilts that the orbit may turn out to need.
+  span = min(
+    cameras.equator_span(reach, tilt, ground_turn),
+    cameras.equator_span(reach, planet.steepest_tilt(altitude), ground_turn),
+  )
+  half_width = planet.radius * span / 2.0
   spacing = planet.radius * tau / F64(cycle.orbits)
   proof tracks_go_round(planet.radius, cycle.orbits, half_width + half_width)
 

@@ -101,8 +101,14 @@ fn share_left_out(laid: [Stretch]) -> F64 {
   (left_out + max(tau - reached, 0.0)) / tau
 }
 
+// At the orbit's own tilt or the steepest that it may need, whichever covers less.
 pub fn share_covered(request: Request, orbit: Circle) -> F64 {
-  1.0 - share_left_out(stretches(request, at_least_height(request, orbit)))
+  bulge = request.planet.j2 / (1.0 + orbit.altitude / request.planet.radius).powi(2)
+  cosine = orbit.tilt.cos()
+  listed = at_least_height(request, orbit)
+  steepest = Circle { ..listed, tilt: (cosine / (1.0 + 7.5 * bulge * cosine * cosine)).acos() }
+  1.0
+    - max(share_left_out(stretches(request, listed)), share_left_out(stretches(request, steepest)))
 }
 
 test "stretches are joined across longitude 0, and overlap counts once" {

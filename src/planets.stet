@@ -79,6 +79,16 @@ fn Planet.tilt_cosine(self, altitude: F64) -> F64 {
 // The inclination that holds the local time, at an altitude that can follow the Sun.
 pub fn Planet.tilt(self, altitude: F64) -> F64 { @tilt_cosine(altitude).acos() }
 
+// The nearest to polar that the orbit may have to be, to really hold its local time. The terms in
+// J2 squared, which `tilt` leaves out, can speed the plane's drift by half of `allowance`. The rest
+// is for the planet's finer shape, which does about as much on Earth. That moves a nearly flat
+// orbit by degrees, and a steep one by next to nothing.
+pub fn Planet.steepest_tilt(self, altitude: F64) -> F64 {
+  cosine = @tilt_cosine(altitude)
+  allowance = 5.0 * @bulge_effect(altitude) * cosine * cosine
+  (cosine / (1.0 + allowance)).acos()
+}
+
 // How far the craft is outside the equator's radius as it passes this latitude, or 0 if it's
 // inside. The bulge holds a steep orbit above its mean altitude, and a flat one below.
 pub fn Planet.height(self, altitude: F64, latitude: F64) -> F64 {
