@@ -258,6 +258,15 @@ test "a request that no orbit meets exits with 1, and says why" with scenarios {
   })
 }
 
+test "a planet is said to keep one face to the Sun just when it turns once a year" with scenarios {
+  with_tool(() => {
+    expect run_command("{range} --max-days 9 --swath 185 --rotation 8764.8 --year 365.2")
+      == refused(1, "this planet keeps one face to the Sun, so it has no days to count")
+    expect run_command("{range} --max-days 9 --swath 185 --rotation 1e308 --year 1e308")
+      == refused(2, "these numbers are too extreme to compute with. Check their units")
+  })
+}
+
 table Mistake | arguments: Str                 | message: Str {
   no_camera   | ""                             | "give either --swath or --fov"
   two_cameras | "--swath 1 --fov 1"            | "give either --swath or --fov"
