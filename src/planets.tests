@@ -31,6 +31,27 @@ test "a planet that spins backward has a shorter day, and its tracks move east" 
   expect not backward.tracks_move_west()
 }
 
+type Digits = Int where 1 <= it <= 9_999_999_999_999
+type Exponent = Int where -290 <= it <= 290
+
+fn typed(digits: Int, exponent: Int) -> F64 {
+  "{digits}e{exponent}".to_float() else panic("it's a number")
+}
+
+test "a planet has no days just when its rotation, as it's typed, is 24 times its year" (
+  digits: Digits,
+  exponent: Exponent,
+) {
+  hours = each(24 * digits, 24 * digits - 1, 24 * digits + 1, -24 * digits, digits)
+  planet = Planet {
+    ..earth,
+    rotation_hours: typed(hours, exponent),
+    year_days: typed(digits, exponent),
+  }
+
+  expect planet.has_days() == (hours != 24 * digits)
+}
+
 test "no orbit of Earth above about 5,974 km can follow the Sun" {
   ceiling = earth.ceiling(500.0, 1e300) else panic("500 km can")
   expect (ceiling - 5974.4).abs() < 0.1
