@@ -34,7 +34,11 @@ fn Planet.sun_rate(self) -> F64 { tau / (@year_days * 86400.0) }
 // How fast the ground moves east under the Sun, and so under such an orbit's plane.
 fn Planet.ground_rate(self) -> F64 { tau / (@rotation_hours * 3600.0) - @sun_rate() }
 
-pub fn Planet.has_days(self) -> Bool { @ground_rate() != 0.0 }
+// A planet that turns once a year has none. Reading its two periods and dividing rounds three
+// times.
+pub fn Planet.has_days(self) -> Bool {
+  not (@rotation_hours / @year_days).is_near(24.0, 24.0 * 2.0 * F64.epsilon())
+}
 
 // The time from noon to noon, which is the day that a cycle counts.
 pub fn Planet.day_seconds(self) -> F64 { tau / @ground_rate().abs() }
