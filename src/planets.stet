@@ -75,10 +75,7 @@ pub fn Planet.can_follow_sun(self, altitude: F64) -> Bool {
   @fastest_drift(altitude) >= @sun_rate()
 }
 
-// At the highest altitude that can follow the Sun, rounding may take the ratio just past 1.
-fn Planet.tilt_cosine(self, altitude: F64) -> F64 {
-  -min(@sun_rate() / @fastest_drift(altitude), 1.0)
-}
+fn Planet.tilt_cosine(self, altitude: F64) -> F64 { -@sun_rate() / @fastest_drift(altitude) }
 
 // The inclination that holds the local time, at an altitude that can follow the Sun.
 pub fn Planet.tilt(self, altitude: F64) -> F64 { @tilt_cosine(altitude).acos() }
