@@ -7,13 +7,23 @@
   100%, so overlap earns nothing. Resolution then decides, which puts the lowest orbit without gaps
   at the top.
 - **Which local time?** The spec's inputs don't include one, and it changes neither altitude nor tilt.
-  Every listed orbit keeps whichever time it's launched into.
+  Every listed orbit keeps whichever time it's launched into. Coverage takes a whole pass to be in
+  daylight, which a wide one isn't unless that time is near enough to noon.
+- **Is a first-order model enough?** Altitude and tilt are the textbook's, and need trimming in flight
+  (README.md says how much). Doing better takes the terms in J2 squared, and J4 as another input.
+  Coverage leaves room for a J4 like Earth's, but a larger one could open gaps on a nearly flat orbit.
+- **Should a search that's too large be refused?** The spec sets no limit, so it runs until memory is
+  gone. Tens of thousands of days do that, and so does one day of a planet that's almost locked to
+  the Sun. The alternative is a limit on the orbits and strips.
+- **Do small bodies matter?** Lengths are printed to 0.1 km and altitudes to 0.01 km, which says
+  little about an asteroid. The alternative is a fixed number of significant digits.
 
 ## Rules that must always hold
 1. An orbit that leaves gaps at the equator is never labeled full coverage.
 2. Each cycle is a whole number of orbits and of days, in lowest terms, and is listed only once.
 3. A cycle's strip order visits every track exactly once.
-4. A listed orbit really keeps its local time, and really retraces its track after its cycle.
+4. A listed orbit really keeps its local time, and really retraces its track after its cycle, to first
+   order in J2.
 5. Every listed orbit is within my altitude range and repeat period, and none that fits is missed.
 6. No orbit is ranked above one that covers more, or that covers as much with sharper pictures.
 

@@ -38,10 +38,13 @@ constants. `--help` has the units. These show Landsat's strips, and orbits of Ma
     tmp/main --min-altitude 250 --max-altitude 350 --max-days 5 --swath 400 \
       --gm 42828.37 --radius 3396.19 --j2 0.00195545 --rotation 24.622962 --year 686.9726
 
-It exits with 1 if no orbit fits, 2 for a mistake in the options, and 3 if output was lost.
+It exits with 1 if no orbit fits, 2 for a mistake in the options, 3 if output was lost, and 102 if it
+runs out of memory.
 
 ## Reading the table
 - **Altitude** is the orbit's mean radius less the planet's radius at the equator.
+- **Tilt** is 0 for an orbit along the equator that goes the way the planet goes round the Sun,
+  whichever way the planet spins.
 - **Swath** is the picture's width at the equator, where the bulge holds the craft a few km off that
   altitude.
 - **Spacing** is between neighboring tracks along the equator. **Overlap** is what neighboring strips
@@ -50,10 +53,15 @@ It exits with 1 if no orbit fits, 2 for a mistake in the options, and 3 if outpu
 - **Pixel** is the ground under one pixel, straight down from the mean altitude. Without
   `--pixel-angle`, it's a multiple of the size at `--min-altitude`.
 
-The model has the bulge (J2) to first order. It has no drag, terrain or pointing error, so leave some
-overlap to spare.
+The model has the bulge (J2) to first order, and a Sun that moves evenly along the equator. So a listed
+orbit needs trimming before it repeats exactly. Flown as listed, its track slips by up to 0.2 km a
+day on Earth, and by 40 km in a low orbit of Saturn. Trimming moves a low Earth orbit's tilt by about
+0.01 degrees, but one that's nearly flat by over a degree. Coverage allows for that, so it may be
+underrated by as much as half near 180 degrees. There's no drag, terrain or pointing error, so leave
+some overlap to spare.
+
 Time and memory grow with the square of `--max-days`. For Earth from 400 to 1,000 km, 365 days take
-0.2 s, and 3,000 days take 13 s and 2.7 GB.
+0.2 s, and 3,000 days take 13 s and 2.7 GB. They also grow with the length of the planet's day.
 
 ## What's proved, and what's tested
 The proofs are about the search and the strip order, and stop before the printing. They take the
@@ -62,7 +70,7 @@ formulas of physics as given, and don't rule out a panic or running out of memor
 Proved:
 - Each cycle is in lowest terms, is no longer than you allowed, and is listed only once.
 - A cycle's strip order visits every track exactly once.
-- An orbit is labeled full just when its strips are at least as wide along the equator as their
+- An orbit is labeled full just when its strips are rated at least as wide along the equator as their
   spacing. Otherwise its coverage is their share of the spacing, to a billionth. Working out that
   width and spacing is only tested.
 - The strip widths of a full orbit add up to the whole equator, less a trillionth or two for rounding,
@@ -86,7 +94,9 @@ Only tested:
   the planted orbits and a step-by-step flight. In that flight, five orbits hold their local time
   and their strips to 0.003 degrees a day.
 - The strips' width and spacing, by laying each pass's pictures along the equator, on the six planets
-  and the made-up ones. They cover the listed share, and on the six, the narrowest camera that's
-  labeled full leaves no gap.
+  and the made-up ones. From the height and tilt that the orbit is rated at, they cover the listed
+  share, and on the six, the narrowest camera that's labeled full leaves no gap.
+- That height and tilt, by trimming orbits of the six planets and flying them step by step. No strip
+  is rated wider than it's flown, to a ten-millionth.
 - Reading the options, the exit codes and all of the printing. On the six planets, every printed row
   is checked against the textbook solver and the pictures.
