@@ -234,6 +234,7 @@ test "every planet's printed orbits are the textbook's, rated and ranked by thei
   with_tool(() => {
     output = run_command(arguments.join(" ")).stdout
     rows = output.lines().filter(line => line.contains("% "))
+    for index, row in rows { expect row.trim().starts_with("{index + 1} ") }
     truths = rows.map(row => expect_true_row(survey, request, row))
     expect truths.map(((covered, altitude)) => (-covered.round_to(9), altitude)).is_sorted()
     expect rows.size == expected.size and expected.all(name => output.contains(" {name} "))
