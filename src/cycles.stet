@@ -13,6 +13,23 @@ pub spec fn in_lowest_terms(orbits: Int, days: Int) -> Bool {
   every factor in 2..=days { orbits % factor != 0 or days % factor != 0 }
 }
 
+// Part of a cycle never takes a whole number of days. If `part` orbits did, so would the rest of
+// `orbits` after dividing by it. When there's no rest, the quotient divides both of the numbers.
+pub proof fn no_early_return(orbits: Int, days: Int, part: Int, turns: Int) {
+  require in_lowest_terms(orbits, days), days >= 1, 0 < part < orbits
+  claim part * days != turns * orbits
+  decreases part
+
+  times = orbits / part
+  if orbits % part > 0 {
+    no_early_return(orbits, days, orbits % part, days - times * turns)
+  } else if part * days == turns * orbits {
+    // Here `orbits` is `times * part`, so dividing both sides by `part` leaves this.
+    prove days == times * turns
+    prove orbits % times == 0 and days % times == 0
+  }
+}
+
 // Returns none if the pair only goes round a shorter cycle several times.
 pub fn Cycle.of(orbits: Count, days: Count) -> Cycle? {
   claim (result is not none) == in_lowest_terms(orbits, days)
@@ -37,6 +54,15 @@ pub Cycle is FromText {
 }
 
 fn read_count(digits: Str) -> Count? { Count.of(try digits.parse_digits(10)) }
+
+pub const max_satellites = 1000
+
+// How many satellites are evenly spaced round one orbit.
+pub type Satellites = Int where 1 <= it <= max_satellites
+
+// The days between a fleet's passes over one track, if each satellite's cycle takes `days`. The
+// satellites that share a track take turns on it, and this common factor is how many of them do.
+pub fn revisit(days: Count, satellites: Satellites) -> Count { days / days.gcd(satellites) }
 
 // The paces that an altitude range allows, in orbits per day.
 pub data Paces { slowest: F64, fastest: F64 }

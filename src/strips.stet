@@ -3,7 +3,7 @@
 // A cycle of N orbits in D days crosses the equator in daylight on N evenly spaced tracks, each
 // down the middle of one strip. They're numbered from the first one flown, in the direction that
 // the track moves. The planet turns D/N of a day in one orbit, so the next pass is D strips on.
-import ./cycles { Cycle, in_lowest_terms }
+import ./cycles { Cycle }
 
 // One daylight crossing of the equator. All three numbers count from 0.
 pub data Pass { orbit: Int, day: Int, strip: Int }
@@ -34,7 +34,7 @@ pub fn passes(cycle: Cycle) -> List<Pass> {
   prove every later in 0..flown.size {
     every earlier in 0..later { flown[earlier].strip != flown[later].strip }
   } by {
-    no_early_return(
+    cycles.no_early_return(
       cycle.orbits,
       cycle.days,
       later - earlier,
@@ -50,23 +50,6 @@ pub fn passes(cycle: Cycle) -> List<Pass> {
 // By this pass's orbit, the planet has turned through its whole days and its strips.
 pub spec fn is_flown(cycle: Cycle, pass: Pass) -> Bool {
   0 <= pass.strip < cycle.orbits and pass.day * cycle.orbits + pass.strip == pass.orbit * cycle.days
-}
-
-// Part of a cycle never takes a whole number of days. If `part` orbits did, so would the rest of
-// `orbits` after dividing by it. When there's no rest, the quotient divides both of the numbers.
-proof fn no_early_return(orbits: Int, days: Int, part: Int, turns: Int) {
-  require in_lowest_terms(orbits, days), days >= 1, 0 < part < orbits
-  claim part * days != turns * orbits
-  decreases part
-
-  times = orbits / part
-  if orbits % part > 0 {
-    no_early_return(orbits, days, orbits % part, days - times * turns)
-  } else if part * days == turns * orbits {
-    // Here `orbits` is `times * part`, so dividing both sides by `part` leaves this.
-    prove days == times * turns
-    prove orbits % times == 0 and days % times == 0
-  }
 }
 
 // Lists the same passes as they lie side by side along the equator.

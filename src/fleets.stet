@@ -1,0 +1,97 @@
+// The tracks of satellites that are evenly spaced round one orbit.
+//
+// They cross the equator in turn, at even intervals. So N satellites on a cycle of R orbits in D
+// days cross it where and when a single one would if it flew N times R orbits in those days. In
+// lowest terms, that pair is the fleet's tracks and its revisit.
+import ./cycles { Count, Cycle, Satellites, in_lowest_terms, max_count, max_satellites }
+
+pub type Tracks = Int where 1 <= it <= max_satellites * max_count
+
+pub type Fleet {
+  pub readonly cycle: Cycle,  // each satellite's own
+  pub readonly satellites: Satellites,
+  pub readonly tracks: Tracks,  // the distinct ones
+  pub readonly revisit: Count,  // the days in a round, which has one pass over each track
+}
+  claim @tracks * @cycle.days == @revisit * @satellites * @cycle.orbits
+  claim in_lowest_terms(@tracks, @revisit)
+
+pub fn Fleet.of(cycle: Cycle, satellites: Satellites) -> Fleet {
+  claim result.cycle == cycle and result.satellites == satellites
+  claim result.revisit == cycles.revisit(cycle.days, satellites)
+  claim if satellites == 1 {
+    result.tracks == cycle.orbits and result.revisit == cycle.days
+  }
+
+  sharing = cycle.days.gcd(satellites)
+  spec groups = satellites / sharing
+  spec revisit = cycle.days / sharing
+  prove cycle.days == sharing * revisit and satellites == sharing * groups
+  prove every factor in 2..=revisit {
+    groups * cycle.orbits % factor != 0 or revisit % factor != 0
+  } by {
+    if revisit % factor == 0 {
+      no_factor_left(cycle.days, satellites, sharing, revisit, groups, factor)
+      no_factor_of_tracks(cycle.orbits, cycle.days, sharing, revisit, groups, factor)
+    }
+  }
+
+  Fleet {
+    cycle,
+    satellites,
+    tracks: satellites / sharing * cycle.orbits,
+    revisit: cycles.revisit(cycle.days, satellites),
+  }
+}
+
+// A factor of both quotients would make a larger common factor than the greatest.
+proof fn no_factor_left(
+  days: Count,
+  satellites: Satellites,
+  sharing: Int,
+  revisit: Int,
+  groups: Int,
+  factor: Int,
+) {
+  require sharing == days.gcd(satellites), days == sharing * revisit, satellites == sharing * groups
+  require factor >= 2, revisit % factor == 0
+  claim groups % factor != 0
+
+  if groups % factor == 0 {
+    prove days == sharing * factor * (revisit / factor)
+    prove satellites == sharing * factor * (groups / factor)
+    prove days % (sharing * factor) == 0 and satellites % (sharing * factor) == 0
+    prove sharing % (sharing * factor) == 0
+  }
+}
+
+// A factor of the revisit has none in common with the orbits, so it would have to divide `groups`.
+proof fn no_factor_of_tracks(
+  orbits: Count,
+  days: Count,
+  sharing: Int,
+  revisit: Int,
+  groups: Int,
+  factor: Int,
+) {
+  require in_lowest_terms(orbits, days), days == sharing * revisit, sharing >= 1, groups >= 1
+  require factor >= 2, revisit % factor == 0, groups % factor != 0
+  claim groups * orbits % factor != 0
+
+  prove every common in 2..=orbits { factor % common != 0 or orbits % common != 0 } by {
+    if factor % common == 0 {
+      prove days == common * (factor / common * (revisit / factor) * sharing)
+      prove days % common == 0
+    }
+  }
+
+  cycles.no_early_return(
+    factor,
+    orbits,
+    groups % factor,
+    groups * orbits / factor - groups / factor * orbits,
+  )
+}
+
+// How many places behind a strip's satellite is the one that flies it in the next round.
+pub fn Fleet.handover(self) -> Int { @tracks % @satellites }
