@@ -67,16 +67,21 @@ pub fn revisit(days: Count, satellites: Satellites) -> Count { days / days.gcd(s
 // The paces that an altitude range allows, in orbits per day.
 pub data Paces { slowest: F64, fastest: F64 }
 
-// Whether the orbits in so many days can be counted. The functions below panic if they can't.
-pub fn Paces.is_countable(self, days: Count) -> Bool {
-  claim result == (is_count_sized(@slowest, days) and is_count_sized(@fastest, days))
+// Whether a fleet's tracks and its cycle's days can be counted. The longest cycle is one whose
+// tracks all the satellites share. The functions below panic if they can't be.
+pub fn Paces.is_countable(self, max_days: Count, satellites: Satellites) -> Bool {
+  claim result
+    == (is_count_sized(@slowest, max_days, satellites)
+      and is_count_sized(@fastest, max_days, satellites))
 
+  days = Count.of(max_days * satellites) else return false
   [@slowest, @fastest].all(pace => 0.0 <= pace * F64(days) <= F64(max_count))
 }
 
-// A request is only too large to count if it could have over 2^53 orbits.
-pub spec fn is_count_sized(pace: F64, days: Count) -> Bool {
-  0.0 <= pace * F64(days) <= 9007199254740992.0
+// A request is only too large to count if it could have over 2^53 days in a cycle, or tracks.
+pub spec fn is_count_sized(pace: F64, max_days: Count, satellites: Satellites) -> Bool {
+  max_days * satellites <= 9007199254740992
+    and 0.0 <= pace * F64(max_days * satellites) <= 9007199254740992.0
 }
 
 // The two ends of the range of whole orbits that fit in so many days.
@@ -97,25 +102,32 @@ fn Paces.most_orbits(self, days: Count) -> Int {
 
 fn whole_orbits(orbits: F64) -> Int { orbits.to_int(0, max_count) else panic("too many orbits") }
 
-// Whether the cycle is short enough, and has as many orbits as some pace in the range would fly.
-pub spec fn fits(paces: Paces, max_days: Count, cycle: Cycle) -> Bool {
-  cycle.days <= max_days
+// Whether the fleet's revisit is short enough, and the cycle has as many orbits as some pace in the
+// range would fly.
+pub spec fn fits(paces: Paces, max_days: Count, satellites: Satellites, cycle: Cycle) -> Bool {
+  revisit(cycle.days, satellites) <= max_days
     and paces.slowest * F64(cycle.days) <= F64(cycle.orbits) <= paces.fastest * F64(cycle.days)
 }
 
-// Lists the cycles of at most `max_days` whose pace is in the range, shortest first.
-pub fn candidates(paces: Paces, max_days: Count) -> List<Cycle> {
+// Lists the cycles whose revisit is at most `max_days` and whose pace is in the range, shortest
+// first.
+pub fn candidates(paces: Paces, max_days: Count, satellites: Satellites) -> List<Cycle> {
   claim result.all_distinct(cycle => cycle)
-  claim every cycle in result { fits(paces, max_days, cycle) }
+  claim every cycle in result { fits(paces, max_days, satellites, cycle) }
   claim every cycle: Cycle {
-    if fits(paces, max_days, cycle) { result.has(cycle) }
+    if fits(paces, max_days, satellites, cycle) { result.has(cycle) }
   }
 
   var found = List<Cycle>()
-  for days in 1..max_days + 1 {
-    invariant every cycle in found { cycle.days < days and fits(paces, max_days, cycle) }
+  for days in 1..Count(max_days * satellites) + 1 {
+    invariant every cycle in found {
+      cycle.days < days and fits(paces, max_days, satellites, cycle)
+    }
 
-    found.append(lasting(days, paces.fewest_orbits(days), paces.most_orbits(days)))
+    // The first test spares a lone satellite the cost of the second.
+    if days <= max_days or revisit(days, satellites) <= max_days {
+      found.append(lasting(days, paces.fewest_orbits(days), paces.most_orbits(days)))
+    }
   }
 
   found

@@ -2,7 +2,8 @@
 import math { tau }
 import ./cameras { Camera }
 import ./coverage { Coverage }
-import ./cycles { Count, Cycle, Paces }
+import ./cycles { Count, Cycle, Paces, Satellites }
+import ./fleets { Fleet }
 import ./planets { Planet, Positive }
 
 pub data Request {
@@ -10,17 +11,18 @@ pub data Request {
   lowest: Positive,   // altitude, in km
   highest: Positive,  // the same
   camera: Camera,
-  max_days: Count,
+  max_days: Count,  // between the passes over one track
+  satellites: Satellites = 1,
 } where lowest <= highest
 
 // Lengths are in km.
 pub data Orbit {
-  cycle: Cycle,
+  cycle: Cycle,  // each satellite's own
   altitude: Positive,
   tilt: F64,         // in radians
   swath: F64,        // the picture's width on the ground, at the equator
   strip_width: F64,  // what a pass takes in along the equator
-  spacing: F64,      // between neighboring tracks, along the equator
+  spacing: F64,      // between the fleet's neighboring tracks, along the equator
   coverage: Coverage,
 }
 
@@ -39,7 +41,7 @@ pub fn ranked_orbits(request: Request) -> List<Orbit> {
   }
 
   claim if succeeds {
-    every orbit in result { goes_round_if_full(request.planet, orbit) }
+    every orbit in result { goes_round_if_full(request, orbit) }
   }
 
   claim if succeeds { result.size > 0 and is_ranked(result) }
@@ -76,10 +78,10 @@ pub fn ranked_orbits(request: Request) -> List<Orbit> {
   if not planet.is_computable(request.lowest) { fail Refusal.too_extreme }
   ceiling = planet.ceiling(request.lowest, request.highest) else fail Refusal.cannot_follow_sun
   paces = paces_up_to(request, ceiling)
-  if not paces.is_countable(request.max_days) { fail Refusal.too_extreme }
+  if not paces.is_countable(request.max_days, request.satellites) { fail Refusal.too_extreme }
 
-  var orbits =
-    cycles.candidates(paces, request.max_days).map(cycle => solve(request, ceiling, cycle))
+  var orbits = cycles.candidates(paces, request.max_days, request.satellites)
+    .map(cycle => solve(request, ceiling, cycle))
   if orbits.is_empty() { fail Refusal.no_cycle }
   rank(edit orbits)
   orbits
@@ -90,30 +92,33 @@ spec fn is_searchable(request: Request, ceiling: F64) -> Bool {
   planet = request.planet
   planet.has_days()
     and planet.is_computable(request.lowest)
-    and cycles.is_count_sized(planet.pace(request.lowest), request.max_days)
-    and cycles.is_count_sized(planet.pace(ceiling), request.max_days)
+    and cycles.is_count_sized(planet.pace(request.lowest), request.max_days, request.satellites)
+    and cycles.is_count_sized(planet.pace(ceiling), request.max_days, request.satellites)
 }
 
 // It asks the planet itself, so that it shares no slip with `paces_up_to`.
 spec fn is_in_range(request: Request, ceiling: F64, cycle: Cycle) -> Bool {
   days = F64(cycle.days)
-  cycle.days <= request.max_days
+  cycles.revisit(cycle.days, request.satellites) <= request.max_days
     and request.planet.pace(ceiling) * days <= F64(cycle.orbits)
     and F64(cycle.orbits) <= request.planet.pace(request.lowest) * days
 }
 
 spec fn meets(request: Request, orbit: Orbit) -> Bool {
   request.lowest <= orbit.altitude <= request.highest
-    and orbit.cycle.days <= request.max_days
+    and Fleet.of(orbit.cycle, request.satellites).revisit <= request.max_days
     and (coverage.label(orbit.coverage) == "full") == (orbit.strip_width >= orbit.spacing)
     and coverage.is_share(orbit.coverage, orbit.strip_width, orbit.spacing)
 }
 
 // The strips of an orbit that's labeled full reach all the way round the planet, whatever spacing
-// it carries. The prover only follows rounding on numbers of a middling size.
-spec fn goes_round_if_full(planet: Planet, orbit: Orbit) -> Bool {
+// it carries, and with a shared track counted once. The prover only follows rounding on numbers of
+// a middling size.
+spec fn goes_round_if_full(request: Request, orbit: Orbit) -> Bool {
+  planet = request.planet
+  tracks = Fleet.of(orbit.cycle, request.satellites).tracks
   if coverage.label(orbit.coverage) == "full" and 1e-30 <= planet.radius <= 1e30 {
-    orbit.strip_width * F64(orbit.cycle.orbits) >= 6.28318530717 * planet.radius
+    orbit.strip_width * F64(tracks) >= 6.28318530717 * planet.radius
   } else {
     true
   }
@@ -133,9 +138,10 @@ fn paces_up_to(request: Request, ceiling: F64) -> Paces {
 
 // The cycle's pace has to be one that's flown between the lowest altitude and the ceiling.
 fn solve(request: Request, ceiling: F64, cycle: Cycle) -> Orbit {
-  require request.lowest <= ceiling <= request.highest, cycle.days <= request.max_days
+  require request.lowest <= ceiling <= request.highest
+  require cycles.revisit(cycle.days, request.satellites) <= request.max_days
   claim result.cycle == cycle and meets(request, result)
-  claim is_solved(request, ceiling, result) and goes_round_if_full(request.planet, result)
+  claim is_solved(request, ceiling, result) and goes_round_if_full(request, result)
 
   planet = request.planet
   altitude = planet.altitude_for(cycle.orbits_per_day(), request.lowest, ceiling)
@@ -149,8 +155,9 @@ fn solve(request: Request, ceiling: F64, cycle: Cycle) -> Orbit {
     cameras.equator_span(reach, planet.steepest_tilt(altitude), ground_turn),
   )
   half_width = planet.radius * span / 2.0
-  spacing = planet.radius * tau / F64(cycle.orbits)
-  proof tracks_go_round(planet.radius, cycle.orbits, half_width + half_width)
+  tracks = Fleet.of(cycle, request.satellites).tracks
+  spacing = planet.radius * tau / F64(tracks)
+  proof tracks_go_round(planet.radius, tracks, half_width + half_width)
 
   Orbit {
     cycle,
@@ -171,7 +178,7 @@ fn least_reach(request: Request, altitude: F64, tilt: F64) -> F64 {
   request.camera.reach(planet.radius, planet.height(altitude, latitude))
 }
 
-proof fn tracks_go_round(radius: F64, tracks: Count, width: F64) {
+proof fn tracks_go_round(radius: F64, tracks: fleets.Tracks, width: F64) {
   claim if 1e-30 <= radius <= 1e30 and width >= radius * tau / F64(tracks) {
     width * F64(tracks) >= 6.28318530717 * radius
   }

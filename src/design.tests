@@ -224,3 +224,20 @@ test "a scale model of Earth has Earth's cycles" (
   scaled = Request { ..landsat, planet, lowest: 600.0 * length, highest: 800.0 * length }
   expect names(Request { ..scaled, camera: :swath(185.0 * length) }) == names(landsat)
 }
+
+test "a fleet changes an orbit's spacing and coverage, and nothing else" (satellites: Satellites) {
+  request = Request { ..landsat, camera: :field_of_view(2.0), max_days: 4 }
+  listed = ranked_orbits(Request { ..request, satellites })
+  for alone in ranked_orbits(request) {
+    orbit = listed.first_where(found => found.cycle == alone.cycle) else panic("it was missed")
+    expect Orbit { ..orbit, spacing: alone.spacing, coverage: alone.coverage } == alone
+  }
+}
+
+// Twice 143 strips of this width would go round the planet.
+test "a track that two satellites share counts once" {
+  pair = Request { ..landsat, camera: :swath(200.0), max_days: 5, satellites: 2 }
+  orbit = ranked_orbits(pair).first_where(found => "{found.cycle}" == "143/10") else panic("missed")
+  expect orbit.spacing.is_near(280.2, 0.05)
+  expect coverage.percent(orbit.coverage) == "72.9%"
+}

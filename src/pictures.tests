@@ -62,7 +62,7 @@ pub fn at_least_height(request: Request, orbit: Circle) -> Circle {
   Circle { ..orbit, altitude: max(middle + ripple * (2.0 * last).cos(), 0.0) }
 }
 
-// What each of the cycle's daylight passes takes in of the equator.
+// What each satellite's daylight passes take in of the equator, in one cycle of its own.
 fn stretches(request: Request, orbit: Circle) -> List<Stretch> {
   // The orbit's plane follows the Sun, and this is how the ground turns under it in one orbit.
   turns_per_hour = 1.0 / request.planet.rotation_hours - 1.0 / (request.planet.year_days * 24.0)
@@ -76,8 +76,10 @@ fn stretches(request: Request, orbit: Circle) -> List<Stretch> {
     east = max(east, direction - turns * along)
   }
 
-  List.filled_by(orbit.cycle.orbits, number => {
-    crossing = (-tau * turns * F64(number)).floor_mod(tau)
+  List.filled_by(orbit.cycle.orbits * request.satellites, index => {
+    number = index % orbit.cycle.orbits
+    behind = F64(index / orbit.cycle.orbits) / F64(request.satellites)
+    crossing = (-tau * turns * (F64(number) + behind)).floor_mod(tau)
     Stretch { west: crossing + west, east: crossing + east }
   })
 }
@@ -156,6 +158,15 @@ test "each listed orbit's pictures cover as much of the equator as it says" {
   for orbit in design.ranked_orbits(request) { expect_true_coverage(request, orbit) }
 }
 
+test "a fleet's pictures together cover as much of the equator as it says" {
+  world = each(World.all)
+  camera =
+    each(Camera.swath(world.radius / 20.0), Camera.field_of_view(12.0), Camera.field_of_view(70.0))
+  max_days = if world is :sluggard { 1 } else { 2 }
+  request = Request { ..all_altitudes(world, camera, max_days), satellites: each(2, 3, 4) }
+  for orbit in design.ranked_orbits(request) { expect_true_coverage(request, orbit) }
+}
+
 pub type Percent = Int where 1 <= it <= 100
 
 test "a made-up planet's orbit covers as much as it says" (
@@ -183,21 +194,23 @@ test "an orbit whose pictures double back is ranked by all that they cover" {
 test "the narrowest camera that's labeled full leaves no gap, and a narrower one does" {
   world = each(World.all)
   is_angle = each(false, true)
+  satellites = each(1, 2, 6)
   widest = if is_angle { 180.0 } else { world.radius * pi }
-  for orbit in design.ranked_orbits(all_altitudes(world, camera_of(widest, is_angle), 4))[..3] {
+  request = Request { ..all_altitudes(world, camera_of(widest, is_angle), 4), satellites }
+  for orbit in design.ranked_orbits(request)[..3] {
     expect orbit.coverage == coverage.whole
 
     var narrow = 0.0, wide = widest
     for _ in 0..45 {
       middle = (narrow + wide) / 2.0
-      rated = rated_with(world, orbit, camera_of(middle, is_angle))
+      rated = rated_with(request, orbit, camera_of(middle, is_angle))
       if coverage.label(rated.coverage) == "full" { wide = middle } else { narrow = middle }
     }
 
-    just_enough = all_altitudes(world, camera_of(wide, is_angle), 4)
+    just_enough = Request { ..request, camera: camera_of(wide, is_angle) }
     expect share_covered(just_enough, orbit.circle()) > 1.0 - sliver
 
-    too_narrow = all_altitudes(world, camera_of(wide * 0.999999, is_angle), 4)
+    too_narrow = Request { ..request, camera: camera_of(wide * 0.999999, is_angle) }
     expect share_covered(too_narrow, orbit.circle()) < 1.0 - sliver
   }
 }
@@ -207,13 +220,14 @@ pub fn camera_of(width: F64, is_angle: Bool) -> Camera {
 }
 
 // Searches just around the orbit's altitude, to see how it's rated with another camera.
-fn rated_with(world: World, orbit: Orbit, camera: Camera) -> Orbit {
-  request = Request {
-    ..all_altitudes(world, camera, orbit.cycle.days),
+fn rated_with(request: Request, orbit: Orbit, camera: Camera) -> Orbit {
+  nearby = Request {
+    ..request,
+    camera,
     lowest: orbit.altitude * 0.9999,
     highest: orbit.altitude * 1.0001,
   }
 
-  listed = design.ranked_orbits(request)
+  listed = design.ranked_orbits(nearby)
   listed.first_where(found => found.cycle == orbit.cycle) else panic("the cycle is missing")
 }
