@@ -4,6 +4,7 @@ import math { pi, tau }
 import sim
 import ./cycles { Count, Cycle }
 import ./design { Orbit, Request }
+import ./fleets { Fleet }
 import ./pictures { Percent }
 import ./planets { Planet }
 import ./strips
@@ -102,7 +103,7 @@ test "a flown orbit holds its local time, and crosses its strips in the listed o
   listed = design.ranked_orbits(request)
   cycle = Cycle.of(trip.orbits, trip.days) else panic("not in lowest terms")
   orbit = listed.first_where(found => found.cycle == cycle) else panic("the cycle is missing")
-  passes = strips.passes(orbit.cycle)
+  passes = strips.passes(Fleet.of(orbit.cycle, 1))
   tolerance = 0.003 * F64(trip.days)
   strip_angle = (if planet.tracks_move_west() { -tau } else { tau }) / F64(trip.orbits)
   for number, crossing in fly(planet, orbit) {
@@ -115,6 +116,47 @@ test "a flown orbit holds its local time, and crosses its strips in the listed o
     expect degrees_apart(longitude, strip_angle * F64(pass.strip)) < tolerance
     if number < trip.orbits {
       expect (crossing.seconds / planet.day_seconds()).floor() == F64(pass.day)
+    }
+  }
+}
+
+// A satellite that trails the first follows its path, later by a share of an orbit. By then the
+// plane has turned with the Sun, and the ground has turned under it.
+test "each flown satellite is over its strip on its day, and hands it on as listed" {
+  trip = each(Trip.all)
+  satellites = each(2, 3, 4, 10)
+  planet = trip.world.planet()
+  request = Request {
+    planet,
+    lowest: 200.0,
+    highest: 6000.0,
+    camera: :swath(100.0),
+    max_days: trip.days,
+    satellites,
+  }
+
+  cycle = Cycle.of(trip.orbits, trip.days) else panic("not in lowest terms")
+  orbit = design.ranked_orbits(request).first_where(found => found.cycle == cycle)
+    else panic("the cycle is missing")
+  fleet = Fleet.of(cycle, satellites)
+  passes = strips.passes(fleet)
+  strip_angle = (if planet.tracks_move_west() { -tau } else { tau }) / F64(fleet.tracks)
+  crossings = fly(planet, orbit)
+  for turn in 0..trip.orbits * satellites {
+    (number, satellite) = (turn / satellites, turn % satellites)
+    first = crossings[number]
+    delay = (crossings[number + 1].seconds - first.seconds) * F64(satellite) / F64(satellites)
+    seconds = first.seconds + delay
+    direction = first.direction + tau * delay / (planet.year_days * 86400.0)
+    longitude = direction - tau * seconds / (planet.rotation_hours * 3600.0)
+
+    (round, pass) = (turn / fleet.tracks, passes[turn % fleet.tracks])
+    expect degrees_apart(longitude, strip_angle * F64(pass.strip)) < 0.003 * F64(trip.days)
+    expect satellite == (pass.satellite + round * fleet.handover()) % satellites
+
+    // A later round's first strip is crossed just as a day ends, so the flight may be either side.
+    if round == 0 or pass.strip > 0 {
+      expect (seconds / planet.day_seconds()).floor() == F64(round * fleet.revisit + pass.day)
     }
   }
 }

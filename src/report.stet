@@ -3,6 +3,7 @@ import unicode
 import ./coverage
 import ./cycles { Cycle }
 import ./design { Orbit, Request }
+import ./fleets { Fleet }
 import ./planets { Planet }
 import ./strips
 
@@ -75,7 +76,7 @@ pub fn strip_order(planet: Planet, cycle: Cycle) -> Text {
 
 // Strips that are `cycle.days` apart are one orbit apart on the same day, so the days repeat.
 fn neighbors(cycle: Cycle) -> Text {
-  all_passes = strips.side_by_side(cycle)
+  all_passes = strips.side_by_side(Fleet.of(cycle, 1))
   pattern = all_passes.first_items(cycle.days)
   var rows = List<List<Text>>()
   for row in pattern.chunks(strips_per_row) {
@@ -98,7 +99,7 @@ fn daily_passes(cycle: Cycle) -> Text {
   day_width = "{cycle.days}".size
   strip_width = "{cycle.orbits}".size
   var text = "Every strip, in the order flown:\n"
-  for day in strips.passes(cycle).chunks_by(pass => pass.day) {
+  for day in strips.passes(Fleet.of(cycle, 1)).chunks_by(pass => pass.day) {
     numbers = day.map(pass => "{pass.strip + 1}".pad_start(strip_width)).join(" ")
     text.add("  Day {"{day[0].day + 1}".pad_start(day_width)}: {numbers}\n")
   }
