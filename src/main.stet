@@ -3,8 +3,9 @@ import cli
 import io
 import system
 import ./cameras { Camera, FieldOfView, PixelAngle }
-import ./cycles { Count, Cycle }
+import ./cycles { Count, Cycle, Satellites }
 import ./design { Request }
+import ./fleets { Fleet }
 import ./planets { Bulge, Planet, Positive, Rotation, earth }
 import ./report
 
@@ -14,10 +15,11 @@ import ./report
 data Options {
   min_altitude: Positive,  // the lowest altitude to consider
   max_altitude: Positive,  // the highest
-  max_days: Count,  // the longest repeat period, in the planet's days
+  max_days: Count,  // the longest wait between passes over a track, in the planet's days
   swath: Positive?,  // the camera's width on the ground
   fov: FieldOfView?,  // the camera's width as an angle, from edge to edge
   pixel_angle: PixelAngle?,  // what one pixel takes in, to show resolution in meters
+  satellites: Satellites?,  // fly this many, evenly spaced round one orbit
   top: Count?,  // list only this many of the best orbits
   cycle: Cycle?,  // print this cycle's strip order, and not the best one's
   gm: Positive = earth.gm,  // the planet's gravitational parameter
@@ -36,6 +38,7 @@ Options is cli.Cli {
   swath as "--swath KM",
   fov as "--fov DEGREES",
   pixel_angle as "--pixel-angle MICRORADIANS",
+  satellites as "--satellites N",
   top as "--top N",
   cycle as "--cycle ORBITS/DAYS",
   gm as "--gm KM3/S2",
@@ -63,6 +66,7 @@ fn Options.request(self) -> Request {
     highest: @max_altitude,
     camera: @camera(),
     max_days: @max_days,
+    satellites: @satellites else 1,
   }
 }
 
@@ -77,7 +81,7 @@ fn answer(options: Options) -> Text {
   sections = [
     report.summary(request, orbits),
     report.ranking(request, shown, options.pixel_angle),
-    report.strip_order(request.planet, cycle),
+    report.strip_order(request.planet, Fleet.of(cycle, request.satellites)),
   ]
   sections.join("\n")
 }

@@ -1,11 +1,11 @@
 // Words the results for the analyst.
 import unicode
 import ./coverage
-import ./cycles { Cycle }
+import ./cycles { Satellites }
 import ./design { Orbit, Request }
 import ./fleets { Fleet }
 import ./planets { Planet }
-import ./strips
+import ./strips { Pass }
 
 const strips_per_row = 16
 
@@ -16,9 +16,14 @@ pub fn summary(request: Request, orbits: [Orbit]) -> Text {
   """
     Planet: GM {planet.gm} km^3/s^2, radius {planet.radius} km, J2 {planet.j2}
     Rotation {planet.rotation_hours} h, year {planet.year_days} Earth days, so a day lasts {(planet.day_seconds() / 3600.0).to_fixed(3)} h
-    Found {orbits.size.with_noun("orbit", "orbits")}, {full_count.with_commas()} with full coverage
+    {fleet_line(request.satellites)}Found {orbits.size.with_noun("orbit", "orbits")}, {full_count.with_commas()} with full coverage
 
     """
+}
+
+fn fleet_line(satellites: Satellites) -> Text {
+  if satellites == 1 { return "" }
+  "Fleet: {satellites} satellites in one plane, {(360.0 / F64(satellites)).to_fixed(3)} degrees apart\n"
 }
 
 // One row for each orbit. `pixel_angle` is what one pixel takes in, in microradians.
@@ -51,7 +56,22 @@ pub fn ranking(request: Request, orbits: [Orbit], pixel_angle: F64?) -> Text {
     ])
   }
 
-  unicode.format_table(rows, [unicode.Align.right; 9])
+  if request.satellites > 1 {
+    insert_fleet_cells(edit rows[0], "Revisit", "Tracks")
+    insert_fleet_cells(edit rows[1], "days", "")
+    for index, orbit in orbits {
+      fleet = Fleet.of(orbit.cycle, request.satellites)
+      insert_fleet_cells(edit rows[index + 2], "{fleet.revisit}", "{fleet.tracks}")
+    }
+  }
+
+  unicode.format_table(rows, [unicode.Align.right; 11])
+}
+
+// They go after the rank and the cycle.
+fn insert_fleet_cells(edit row: List<Text>, take revisit: Text, take tracks: Text) {
+  row.insert(2, revisit)
+  row.insert(3, tracks)
 }
 
 // Keeps the sign of a gap that's too thin to show.
@@ -66,18 +86,30 @@ fn pixel_size(altitude: F64, lowest: F64, pixel_angle: F64?) -> Text {
   size.to_fixed(3)
 }
 
-// Shows a cycle's strips side by side, and then in the order flown. Strips and days count from 1.
-pub fn strip_order(planet: Planet, cycle: Cycle) -> Text {
+// Shows the first round's strips side by side, and then in the order flown. Strips, days and
+// satellites count from 1.
+pub fn strip_order(planet: Planet, fleet: Fleet) -> Text {
   direction = if planet.tracks_move_west() { "westward" } else { "eastward" }
-  count = cycle.orbits.with_noun("strip", "strips")
-  heading = "Strip order for {cycle}: {count}, numbered {direction} along the equator\n"
-  [heading, neighbors(cycle), daily_passes(cycle)].join("\n")
+  var count = fleet.tracks.with_noun("strip", "strips")
+  if fleet.satellites > 1 { count.add(" in {fleet.revisit.with_noun("day", "days")}") }
+  var sections: List<Text> = [
+    "Strip order for {fleet.cycle}: {count}, numbered {direction} along the equator\n",
+    neighbors(fleet),
+    daily_passes(fleet),
+  ]
+  if fleet.handover() > 0 {
+    sections.push(
+      "Each new round hands every strip to the satellite that is {fleet.handover()} behind.\n"
+    )
+  }
+
+  sections.join("\n")
 }
 
-// Strips that are `cycle.days` apart are one orbit apart on the same day, so the days repeat.
-fn neighbors(cycle: Cycle) -> Text {
-  all_passes = strips.side_by_side(Fleet.of(cycle, 1))
-  pattern = all_passes.first_items(cycle.days)
+// Strips that are `fleet.revisit` apart are one pass apart on the same day, so the days repeat.
+fn neighbors(fleet: Fleet) -> Text {
+  all_passes = strips.side_by_side(fleet)
+  pattern = all_passes.first_items(fleet.revisit)
   var rows = List<List<Text>>()
   for row in pattern.chunks(strips_per_row) {
     var numbers: List<Text> = ["  Strip"], days: List<Text> = ["Day"]
@@ -90,19 +122,29 @@ fn neighbors(cycle: Cycle) -> Text {
     rows.append([numbers, days])
   }
 
-  repeats = if pattern.size < cycle.orbits { ", in a pattern that then repeats" } else { "" }
+  repeats = if pattern.size < fleet.tracks { ", in a pattern that then repeats" } else { "" }
   "The day on which each neighboring strip is photographed{repeats}:\n"
     + unicode.format_table(rows, [unicode.Align.right; strips_per_row + 1])
 }
 
-fn daily_passes(cycle: Cycle) -> Text {
-  day_width = "{cycle.days}".size
-  strip_width = "{cycle.orbits}".size
-  var text = "Every strip, in the order flown:\n"
-  for day in strips.passes(Fleet.of(cycle, 1)).chunks_by(pass => pass.day) {
-    numbers = day.map(pass => "{pass.strip + 1}".pad_start(strip_width)).join(" ")
-    text.add("  Day {"{day[0].day + 1}".pad_start(day_width)}: {numbers}\n")
+fn daily_passes(fleet: Fleet) -> Text {
+  subject = if fleet.satellites == 1 { "Every strip" } else { "Each satellite's strips" }
+  var text = "{subject}, in the order flown:\n"
+
+  // The sort is stable, so each line stays in the order flown.
+  var flown = strips.passes(fleet)
+  if fleet.satellites > 1 { flown.sort_by(pass => (pass.day, pass.satellite)) }
+  strip_width = "{fleet.tracks}".size
+  for line in flown.chunks_by(pass => (pass.day, pass.satellite)) {
+    numbers = line.map(pass => "{pass.strip + 1}".pad_start(strip_width)).join(" ")
+    text.add("  {line_label(fleet, line[0])}: {numbers}\n")
   }
 
   text
+}
+
+fn line_label(fleet: Fleet, pass: Pass) -> Text {
+  day = "{pass.day + 1}".pad_start("{fleet.revisit}".size)
+  if fleet.satellites == 1 { return "Day {day}" }
+  "Day {day}, satellite {"{pass.satellite + 1}".pad_start("{fleet.satellites}".size)}"
 }
