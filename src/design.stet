@@ -73,18 +73,42 @@ pub fn ranked_orbits(request: Request) -> List<Orbit> {
     top is some(altitude) and every cycle: Cycle { not is_in_range(request, altitude, cycle) }
   }
 
+  ceiling = ceiling_to_search(request)
+  var orbits = candidates(request, ceiling).map(cycle => solve(request, ceiling, cycle))
+  if orbits.is_empty() { fail Refusal.no_cycle }
+  rank(edit orbits)
+  orbits
+}
+
+// Finds the smallest fleet, up to the request's own, that has full coverage on some orbit. Every
+// size is tried, since a larger fleet may share more tracks and cover less.
+pub fn fewest_satellites(request: Request) -> Satellites? {
+  // What's countable for the largest fleet is countable for them all.
+  ceiling = ceiling_to_search(request)
+  for satellites in 1..request.satellites + 1 {
+    sized = Request { ..request, satellites }
+    if candidates(sized, ceiling)
+        .any(cycle => solve(sized, ceiling, cycle).coverage == coverage.whole) {
+      return satellites
+    }
+  }
+
+  none
+}
+
+// The highest altitude to search. It fails if the request can't be searched at all.
+fn ceiling_to_search(request: Request) -> Positive {
   planet = request.planet
   if not planet.has_days() { fail Refusal.no_days }
   if not planet.is_computable(request.lowest) { fail Refusal.too_extreme }
   ceiling = planet.ceiling(request.lowest, request.highest) else fail Refusal.cannot_follow_sun
   paces = paces_up_to(request, ceiling)
   if not paces.is_countable(request.max_days, request.satellites) { fail Refusal.too_extreme }
+  ceiling
+}
 
-  var orbits = cycles.candidates(paces, request.max_days, request.satellites)
-    .map(cycle => solve(request, ceiling, cycle))
-  if orbits.is_empty() { fail Refusal.no_cycle }
-  rank(edit orbits)
-  orbits
+fn candidates(request: Request, ceiling: F64) -> List<Cycle> {
+  cycles.candidates(paces_up_to(request, ceiling), request.max_days, request.satellites)
 }
 
 // Whether the planet has days, and the numbers up to the ceiling aren't too extreme.

@@ -241,3 +241,44 @@ test "a track that two satellites share counts once" {
   expect orbit.spacing.is_near(280.2, 0.05)
   expect coverage.percent(orbit.coverage) == "72.9%"
 }
+
+fn has_full_orbit(request: Request) -> Bool {
+  listed = ranked_orbits(request) catch :no_cycle { [] }
+  listed.any(orbit => coverage.label(orbit.coverage) == "full")
+}
+
+test "the fewest is found even if the largest fleet allowed has no full orbit" {
+  request = Request { ..landsat, lowest: 505.0, highest: 510.0, camera: :swath(300.0), max_days: 1 }
+  expect not has_full_orbit(Request { ..request, satellites: 16 })
+  expect fewest_satellites(Request { ..request, satellites: 16 }) == 11
+}
+
+type Depth = Int where 0 <= it <= 200
+type Width = Int where 20 <= it <= 1500
+type Most = Int where 1 <= it <= 20
+
+test "the fewest is the first size whose list has an orbit that's labeled full" (
+  lowest: Kilometers,
+  depth: Depth,
+  width: Width,
+  max_days: FewDays,
+  most: Most,
+) {
+  request = Request {
+    planet: earth,
+    lowest: F64(lowest),
+    highest: F64(lowest + depth),
+    camera: :swath(F64(width)),
+    max_days,
+    satellites: most,
+  }
+
+  if not earth.can_follow_sun(request.lowest) {
+    expect fewest_satellites(request) fails :cannot_follow_sun
+    return
+  }
+
+  sizes = List.filled_by(most, index => index + 1)
+  first = sizes.find_where(satellites => has_full_orbit(Request { ..request, satellites }))
+  expect fewest_satellites(request) == first.map(index => index + 1)
+}

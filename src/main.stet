@@ -20,6 +20,7 @@ data Options {
   fov: FieldOfView?,  // the camera's width as an angle, from edge to edge
   pixel_angle: PixelAngle?,  // what one pixel takes in, to show resolution in meters
   satellites: Satellites?,  // fly this many, evenly spaced round one orbit
+  max_satellites: Satellites?,  // find the smallest fleet with full coverage, up to this many
   top: Count?,  // list only this many of the best orbits
   cycle: Cycle?,  // print this cycle's strip order, and not the best one's
   gm: Positive = earth.gm,  // the planet's gravitational parameter
@@ -29,7 +30,9 @@ data Options {
   year: Positive = earth.year_days,  // one trip round the Sun
 }
   where min_altitude <= max_altitude, "--min-altitude is above --max-altitude",
-    (swath is none) != (fov is none), "give either --swath or --fov"
+    (swath is none) != (fov is none), "give either --swath or --fov",
+    satellites is none or max_satellites is none,
+    "give --satellites or --max-satellites, but not both"
 
 Options is cli.Cli {
   min_altitude as "--min-altitude KM",
@@ -39,6 +42,7 @@ Options is cli.Cli {
   fov as "--fov DEGREES",
   pixel_angle as "--pixel-angle MICRORADIANS",
   satellites as "--satellites N",
+  max_satellites as "--max-satellites N",
   top as "--top N",
   cycle as "--cycle ORBITS/DAYS",
   gm as "--gm KM3/S2",
@@ -71,9 +75,17 @@ fn Options.request(self) -> Request {
 }
 
 type NotFound { cycle: Cycle }
+type NoFleet { most: Satellites }
 
 fn answer(options: Options) -> Text {
   request = options.request()
+  most = options.max_satellites else return plan(options, request)
+  fewest = design.fewest_satellites(Request { ..request, satellites: most })
+    else fail NoFleet { most }
+  report.fewest_line(fewest) + plan(options, Request { ..request, satellites: fewest })
+}
+
+fn plan(options: Options, request: Request) -> Text {
   orbits = design.ranked_orbits(request)
   cycle = options.cycle else orbits[0].cycle
   if not orbits.any(orbit => orbit.cycle == cycle) { fail NotFound { cycle } }
@@ -97,6 +109,7 @@ fn main() -> u8 {
       design.Refusal(refusal) =>
         report_error(if refusal is :too_extreme { 2 } else { 1 }, refusal.message)
       NotFound(missing) => report_error(1, "{missing.cycle} isn't among the orbits found")
+      NoFleet(limit) => report_error(1, "no fleet of up to {limit.most} gives full coverage")
     }
   }
 

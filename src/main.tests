@@ -313,18 +313,20 @@ test "one satellite is the same as no fleet" with scenarios {
 }
 
 test "a fleet's size has to be a whole number from 1 to 1,000" with scenarios {
+  option = each("--satellites", "--max-satellites")
   request = "{range} --max-days 1 --swath 185 --top 1"
   with_tool(() => {
     for size in ["0", "-1", "1001"] {
-      expect run_command("{request} --satellites {size}")
-        == refused(2, "--satellites must be 1 to 1000 (see --help)")
+      expect run_command("{request} {option} {size}")
+        == refused(2, "{option} must be 1 to 1000 (see --help)")
     }
 
     for size in ["2.5", "two"] {
-      expect run_command("{request} --satellites {size}")
-        == refused(2, "--satellites has to be an integer (see --help)")
+      expect run_command("{request} {option} {size}")
+        == refused(2, "{option} has to be an integer (see --help)")
     }
 
+    expect run_command("{request} {option} 1000").exit_code == 0
     expect run_command("{request} --satellites 1000").stdout
       .contains("Fleet: 1000 satellites in one plane, 0.360 degrees apart\n")
   })
@@ -333,9 +335,122 @@ test "a fleet's size has to be a whole number from 1 to 1,000" with scenarios {
 test "a fleet with more tracks or days than can be counted exits with 2" with scenarios {
   // The planet that turns in a minute has under one orbit a day, so only the days are too many.
   large = each("--max-days 1000000000000", "--max-days 10000000000000 --rotation 0.0167")
+  option = each("--satellites", "--max-satellites")
   with_tool(() => {
-    expect run_command("{range} {large} --swath 1 --satellites 1000")
+    expect run_command("{range} {large} --swath 1 {option} 1000")
       == refused(2, "these numbers are too extreme to compute with. Check their units")
+  })
+}
+
+test "sizes that no cycle fits are passed over on the way to the fewest" with scenarios {
+  arguments = "--min-altitude 505 --max-altitude 525 --max-days 1 --swath 300 --max-satellites 20"
+  expected = """
+    Fewest satellites for full coverage: 11
+    Planet: GM 398600.4418 km^3/s^2, radius 6378.137 km, J2 0.00108263
+    Rotation 23.9344696 h, year 365.2421897 Earth days, so a day lasts 24.000 h
+    Fleet: 11 satellites in one plane, 32.727 degrees apart
+    Found 1 orbit, 1 with full coverage
+
+    Rank        Cycle  Revisit  Tracks  Altitude    Tilt  Swath  Spacing  Overlap     Coverage     Pixel
+          orbits/days     days                km     deg     km       km       km               relative
+       1       167/11        1     167    505.36  97.422  300.0    240.0    +65.1  100.0% full     1.001
+
+    Strip order for 167/11: 167 strips in 1 day, numbered westward along the equator
+
+    The day on which each neighboring strip is photographed, in a pattern that then repeats:
+      Strip  1
+        Day  1
+
+    Each satellite's strips, in the order flown:
+      Day 1, satellite  1:   1  12  23  34  45  56  67  78  89 100 111 122 133 144 155 166
+      Day 1, satellite  2:   2  13  24  35  46  57  68  79  90 101 112 123 134 145 156 167
+      Day 1, satellite  3:   3  14  25  36  47  58  69  80  91 102 113 124 135 146 157
+      Day 1, satellite  4:   4  15  26  37  48  59  70  81  92 103 114 125 136 147 158
+      Day 1, satellite  5:   5  16  27  38  49  60  71  82  93 104 115 126 137 148 159
+      Day 1, satellite  6:   6  17  28  39  50  61  72  83  94 105 116 127 138 149 160
+      Day 1, satellite  7:   7  18  29  40  51  62  73  84  95 106 117 128 139 150 161
+      Day 1, satellite  8:   8  19  30  41  52  63  74  85  96 107 118 129 140 151 162
+      Day 1, satellite  9:   9  20  31  42  53  64  75  86  97 108 119 130 141 152 163
+      Day 1, satellite 10:  10  21  32  43  54  65  76  87  98 109 120 131 142 153 164
+      Day 1, satellite 11:  11  22  33  44  55  66  77  88  99 110 121 132 143 154 165
+
+    Each new round hands every strip to the satellite that is 2 behind.
+
+    """
+  with_tool(() => {
+    expect run_command(arguments) == CommandResult { stdout: expected }
+  })
+}
+
+test "one satellite may be the fewest, whatever --top and --cycle show" with scenarios {
+  arguments = "--min-altitude 600 --max-altitude 800 --max-days 4 --fov 60 --max-satellites 6"
+    + " --top 2 --cycle 29/2"
+  expected = """
+    Fewest satellites for full coverage: 1
+    Planet: GM 398600.4418 km^3/s^2, radius 6378.137 km, J2 0.00108263
+    Rotation 23.9344696 h, year 365.2421897 Earth days, so a day lasts 24.000 h
+    Found 4 orbits, 2 with full coverage
+
+    Rank        Cycle  Altitude    Tilt  Swath  Spacing  Overlap     Coverage     Pixel
+          orbits/days        km     deg     km       km       km               relative
+       1         59/4    639.35  97.943  758.6    679.2    +93.9  100.0% full     1.066
+       2         43/3    774.99  98.498  921.6    932.0     +9.5  100.0% full     1.292
+
+    Strip order for 29/2: 29 strips, numbered westward along the equator
+
+    The day on which each neighboring strip is photographed, in a pattern that then repeats:
+      Strip  1  2
+        Day  1  2
+
+    Every strip, in the order flown:
+      Day 1:  1  3  5  7  9 11 13 15 17 19 21 23 25 27 29
+      Day 2:  2  4  6  8 10 12 14 16 18 20 22 24 26 28
+
+    """
+  with_tool(() => {
+    expect run_command(arguments) == CommandResult { stdout: expected }
+  })
+}
+
+test "no fleet is offered if none is large enough, or has a cycle at all" with scenarios {
+  request = "--min-altitude 505 --max-altitude 525 --max-days 1 --swath 300"
+  with_tool(() => {
+    for most in [1, 10] {
+      expect run_command("{request} --max-satellites {most}")
+        == refused(1, "no fleet of up to {most} gives full coverage")
+    }
+
+    expect run_command("{request} --max-satellites 11").stdout
+      .starts_with("Fewest satellites for full coverage: 11\n")
+  })
+}
+
+test "the fewest is followed by what --satellites prints for it" with scenarios {
+  request = "--min-altitude 450 --max-altitude 650 --max-days 30 --swath 20 {each("", "--top 1 --cycle 15/1")}"
+  with_tool(() => {
+    planned = run_command("{request} --satellites 5").stdout
+    expect run_command("{request} --max-satellites 1000")
+      == CommandResult { stdout: "Fewest satellites for full coverage: 5\n{planned}" }
+  })
+}
+
+test "--max-satellites keeps the other refusals" with scenarios {
+  request = "{range} --max-days 4 --fov 60 --max-satellites 6"
+  with_tool(() => {
+    // A pair could fly 115/8, but one satellite is enough.
+    expect run_command("{request} --cycle 115/8")
+      == refused(1, "115/8 isn't among the orbits found")
+    expect run_command("{request} --j2 1e-6")
+      == refused(1, "the bulge is too weak at these altitudes to hold a local time at any tilt")
+    expect run_command("{request} --rotation 240 --year 10")
+      == refused(1, "this planet keeps one face to the Sun, so it has no days to count")
+  })
+}
+
+test "--satellites and --max-satellites together exit with 2" with scenarios {
+  with_tool(() => {
+    expect run_command("{range} --max-days 4 --fov 60 --satellites {each(1, 2)} --max-satellites 6")
+      == refused(2, "give --satellites or --max-satellites, but not both (see --help)")
   })
 }
 

@@ -9,6 +9,10 @@ import ./strips { Pass }
 
 const strips_per_row = 16
 
+pub fn fewest_line(satellites: Satellites) -> Text {
+  "Fewest satellites for full coverage: {satellites}\n"
+}
+
 // Repeats the planet's constants, so that one left at Earth's value by mistake gets noticed.
 pub fn summary(request: Request, orbits: [Orbit]) -> Text {
   planet = request.planet
