@@ -152,7 +152,7 @@ test "each flown satellite is over its strip on its day, and hands it on as list
 
     (round, pass) = (turn / fleet.tracks, passes[turn % fleet.tracks])
     expect degrees_apart(longitude, strip_angle * F64(pass.strip)) < 0.003 * F64(trip.days)
-    expect satellite == (pass.satellite + round * fleet.handover()) % satellites
+    expect satellite == (pass.satellite(fleet) + round * fleet.handover()) % satellites
 
     // A later round's first strip is crossed just as a day ends, so the flight may be either side.
     if round == 0 or pass.strip > 0 {

@@ -137,9 +137,9 @@ fn daily_passes(fleet: Fleet) -> Text {
 
   // The sort is stable, so each line stays in the order flown.
   var flown = strips.passes(fleet)
-  if fleet.satellites > 1 { flown.sort_by(pass => (pass.day, pass.satellite)) }
+  if fleet.satellites > 1 { flown.sort_by(pass => (pass.day, pass.satellite(fleet))) }
   strip_width = "{fleet.tracks}".size
-  for line in flown.chunks_by(pass => (pass.day, pass.satellite)) {
+  for line in flown.chunks_by(pass => (pass.day, pass.satellite(fleet))) {
     numbers = line.map(pass => "{pass.strip + 1}".pad_start(strip_width)).join(" ")
     text.add("  {line_label(fleet, line[0])}: {numbers}\n")
   }
@@ -150,5 +150,5 @@ fn daily_passes(fleet: Fleet) -> Text {
 fn line_label(fleet: Fleet, pass: Pass) -> Text {
   day = "{pass.day + 1}".pad_start("{fleet.revisit}".size)
   if fleet.satellites == 1 { return "Day {day}" }
-  "Day {day}, satellite {"{pass.satellite + 1}".pad_start("{fleet.satellites}".size)}"
+  "Day {day}, satellite {"{pass.satellite(fleet) + 1}".pad_start("{fleet.satellites}".size)}"
 }

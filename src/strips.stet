@@ -7,14 +7,22 @@
 import ./cycles
 import ./fleets { Fleet }
 
-// One daylight crossing of the equator, on this orbit of this satellite. All four numbers count
+// One daylight crossing of the equator, which the satellites make in turn. All three numbers count
 // from 0.
-pub data Pass { orbit: Int, satellite: Int, day: Int, strip: Int }
+pub data Pass { turn: Int, day: Int, strip: Int }
+
+// Which one makes the pass, counting from 0. Each trails the one before by a turn, and is back at
+// the equator after a whole orbit, in which they all have one.
+pub fn Pass.satellite(self, fleet: Fleet) -> Int {
+  claim 0 <= result < fleet.satellites and (@turn - result) % fleet.satellites == 0
+
+  @turn.floor_mod(fleet.satellites)
+}
 
 // Lists the first round's passes in the order that they're flown.
 pub fn passes(fleet: Fleet) -> List<Pass> {
   claim result.size == fleet.tracks
-  claim every at, pass in result { is_flown(fleet, pass) and turn(fleet, pass) == at }
+  claim every at, pass in result { is_flown(fleet, pass) and pass.turn == at }
   claim every pass in result { 0 <= pass.day < fleet.revisit }
 
   // Every track is visited, and none is visited twice.
@@ -25,18 +33,13 @@ pub fn passes(fleet: Fleet) -> List<Pass> {
   claim result.all_distinct(pass => pass.strip)
 
   var flown = List<Pass>(), day = 0, strip = 0
-  for number in 0..fleet.tracks {
-    invariant flown.size == number
-    invariant 0 <= strip < fleet.tracks and day * fleet.tracks + strip == number * fleet.revisit
-    invariant every at, pass in flown { is_flown(fleet, pass) and turn(fleet, pass) == at }
+  for turn in 0..fleet.tracks {
+    invariant flown.size == turn
+    invariant 0 <= strip < fleet.tracks and day * fleet.tracks + strip == turn * fleet.revisit
+    invariant every at, pass in flown { is_flown(fleet, pass) and pass.turn == at }
     invariant every at, pass in flown { pass.day * fleet.tracks + pass.strip == at * fleet.revisit }
 
-    flown.push(Pass {
-      orbit: number / fleet.satellites,
-      satellite: number % fleet.satellites,
-      day,
-      strip,
-    })
+    flown.push(Pass { turn, day, strip })
 
     day += (strip + fleet.revisit) / fleet.tracks
     strip = (strip + fleet.revisit) % fleet.tracks
@@ -58,23 +61,19 @@ pub fn passes(fleet: Fleet) -> List<Pass> {
   flown
 }
 
-// How many passes come before this one. The satellites cross the equator in turn.
-pub spec fn turn(fleet: Fleet, pass: Pass) -> Int { pass.orbit * fleet.satellites + pass.satellite }
-
-// The satellite is really there. It crosses after `orbit + satellite / satellites` orbits of its
-// own cycle, and by then the planet has turned through `day + strip / tracks` days.
+// A satellite is really there. By this turn, they've flown `turn / satellites` orbits of their own
+// cycle, and the planet has turned through `day + strip / tracks` days.
 pub spec fn is_flown(fleet: Fleet, pass: Pass) -> Bool {
   0 <= pass.strip < fleet.tracks
-    and 0 <= pass.satellite < fleet.satellites
     and (pass.day * fleet.tracks + pass.strip) * fleet.satellites * fleet.cycle.orbits
-      == turn(fleet, pass) * fleet.cycle.days * fleet.tracks
+      == pass.turn * fleet.cycle.days * fleet.tracks
 }
 
 // Lists the same passes as they lie side by side along the equator.
 pub fn side_by_side(fleet: Fleet) -> List<Pass> {
   claim result.size == fleet.tracks
   claim every strip, pass in result { pass.strip == strip and is_flown(fleet, pass) }
-  claim every pass in result { 0 <= turn(fleet, pass) < fleet.tracks }
+  claim every pass in result { 0 <= pass.turn < fleet.tracks }
 
   flown = passes(fleet)
   var neighbors = copy flown
