@@ -62,7 +62,11 @@ pub type Satellites = Int where 1 <= it <= max_satellites
 
 // The days between a fleet's passes over one track, if each satellite's cycle takes `days`. The
 // satellites that share a track take turns on it, and this common factor is how many of them do.
-pub fn revisit(days: Count, satellites: Satellites) -> Count { days / days.gcd(satellites) }
+pub fn revisit(days: Count, satellites: Satellites) -> Count {
+  claim result <= days <= result * satellites
+
+  days / days.gcd(satellites)
+}
 
 // The paces that an altitude range allows, in orbits per day.
 pub data Paces { slowest: F64, fastest: F64 }
@@ -118,10 +122,18 @@ pub fn candidates(paces: Paces, max_days: Count, satellites: Satellites) -> List
     if fits(paces, max_days, satellites, cycle) { result.has(cycle) }
   }
 
+  prove every cycle: Cycle {
+    if fits(paces, max_days, satellites, cycle) { cycle.days <= max_days * satellites }
+  }
+
   var found = List<Cycle>()
   for days in 1..Count(max_days * satellites) + 1 {
     invariant every cycle in found {
       cycle.days < days and fits(paces, max_days, satellites, cycle)
+    }
+
+    invariant every cycle: Cycle {
+      if cycle.days < days and fits(paces, max_days, satellites, cycle) { found.has(cycle) }
     }
 
     // The first test spares a lone satellite the cost of the second.
