@@ -61,6 +61,13 @@ pub fn ranked_orbits(request: Request) -> List<Orbit> {
     every orbit in result { is_solved(request, altitude, orbit) }
   }
 
+  // Each has the coverage that `fewest_satellites` goes by.
+  claim if succeeds and top is some(altitude) {
+    every orbit in result {
+      orbit.coverage == solve(request, altitude, orbit.cycle).coverage
+    }
+  }
+
   // Each refusal gives a true reason.
   claim (fails :no_days) == not request.planet.has_days()
   claim if fails :cannot_follow_sun { not request.planet.can_follow_sun(request.lowest) }
@@ -83,9 +90,26 @@ pub fn ranked_orbits(request: Request) -> List<Orbit> {
 // Finds the smallest fleet, up to the request's own, that has full coverage on some orbit. Every
 // size is tried, since a larger fleet may share more tracks and cover less.
 pub fn fewest_satellites(request: Request) -> Satellites? {
+  spec top = request.planet.ceiling(request.lowest, request.highest)
+  claim succeeds == (top is some(altitude) and is_searchable(request, altitude))
+  claim never fails :no_cycle
+  claim if succeeds and result is some(fewest) and top is some(altitude) {
+    fewest <= request.satellites and any cycle: Cycle { is_full(request, fewest, altitude, cycle) }
+  }
+
+  claim if succeeds and top is some(altitude) {
+    every size in 1..(result else request.satellites + 1) {
+      every cycle: Cycle { not is_full(request, size, altitude, cycle) }
+    }
+  }
+
   // What's countable for the largest fleet is countable for them all.
   ceiling = ceiling_to_search(request)
   for satellites in 1..request.satellites + 1 {
+    invariant every size in 1..satellites {
+      every cycle: Cycle { not is_full(request, size, ceiling, cycle) }
+    }
+
     sized = Request { ..request, satellites }
     if candidates(sized, ceiling)
         .any(cycle => solve(sized, ceiling, cycle).coverage == coverage.whole) {
@@ -126,6 +150,13 @@ spec fn is_in_range(request: Request, ceiling: F64, cycle: Cycle) -> Bool {
   cycles.revisit(cycle.days, request.satellites) <= request.max_days
     and request.planet.pace(ceiling) * days <= F64(cycle.orbits)
     and F64(cycle.orbits) <= request.planet.pace(request.lowest) * days
+}
+
+// Whether a fleet of this size has the cycle in its list, with full coverage.
+spec fn is_full(request: Request, satellites: Satellites, ceiling: F64, cycle: Cycle) -> Bool {
+  sized = Request { ..request, satellites }
+  is_in_range(sized, ceiling, cycle)
+    and coverage.label(solve(sized, ceiling, cycle).coverage) == "full"
 }
 
 spec fn meets(request: Request, orbit: Orbit) -> Bool {

@@ -94,4 +94,8 @@ proof fn no_factor_of_tracks(
 }
 
 // How many places behind a strip's satellite is the one that flies it in the next round.
-pub fn Fleet.handover(self) -> Int { @tracks % @satellites }
+pub fn Fleet.handover(self) -> Int {
+  claim 0 <= result < @satellites
+
+  @tracks % @satellites
+}

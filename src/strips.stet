@@ -85,3 +85,13 @@ pub fn side_by_side(fleet: Fleet) -> List<Pass> {
 
   neighbors
 }
+
+// A round later, a strip is flown again by the satellite that's `handover` places behind.
+pub proof fn is_handed_on(fleet: Fleet, pass: Pass, next: Pass) {
+  require is_flown(fleet, pass)
+  require next.turn == pass.turn + fleet.tracks,
+    next.day == pass.day + fleet.revisit,
+    next.strip == pass.strip
+  claim is_flown(fleet, next)
+  claim next.satellite(fleet) == (pass.satellite(fleet) + fleet.handover()) % fleet.satellites
+}
