@@ -122,10 +122,6 @@ pub fn candidates(paces: Paces, max_days: Count, satellites: Satellites) -> List
     if fits(paces, max_days, satellites, cycle) { result.has(cycle) }
   }
 
-  prove every cycle: Cycle {
-    if fits(paces, max_days, satellites, cycle) { cycle.days <= max_days * satellites }
-  }
-
   var found = List<Cycle>()
   for days in 1..Count(max_days * satellites) + 1 {
     invariant every cycle in found {

@@ -26,7 +26,6 @@ pub fn Fleet.of(cycle: Cycle, satellites: Satellites) -> Fleet {
   sharing = cycle.days.gcd(satellites)
   spec groups = satellites / sharing
   spec revisit = cycle.days / sharing
-  prove cycle.days == sharing * revisit and satellites == sharing * groups
   prove every factor in 2..=revisit {
     groups * cycle.orbits % factor != 0 or revisit % factor != 0
   } by {
@@ -58,8 +57,6 @@ proof fn no_factor_left(
   claim groups % factor != 0
 
   if groups % factor == 0 {
-    prove days == sharing * factor * (revisit / factor)
-    prove satellites == sharing * factor * (groups / factor)
     prove days % (sharing * factor) == 0 and satellites % (sharing * factor) == 0
     prove sharing % (sharing * factor) == 0
   }
@@ -77,13 +74,6 @@ proof fn no_factor_of_tracks(
   require in_lowest_terms(orbits, days), days == sharing * revisit, sharing >= 1, groups >= 1
   require factor >= 2, revisit % factor == 0, groups % factor != 0
   claim groups * orbits % factor != 0
-
-  prove every common in 2..=orbits { factor % common != 0 or orbits % common != 0 } by {
-    if factor % common == 0 {
-      prove days == common * (factor / common * (revisit / factor) * sharing)
-      prove days % common == 0
-    }
-  }
 
   cycles.no_early_return(
     factor,
