@@ -3,6 +3,7 @@
 Designs circular orbits that cross the equator at a fixed local time and retrace their ground track
 after a whole number of days. It solves altitude and tilt for every repeat cycle that fits, ranks
 the orbits by coverage and resolution, and prints the order in which strips get photographed.
+It plans fleets too, and finds how many satellites full coverage takes.
 
 `stet build` writes the program to tmp/main.
 
@@ -38,10 +39,51 @@ constants. `--help` has the units. These show Landsat's strips, and orbits of Ma
     tmp/main --min-altitude 250 --max-altitude 350 --max-days 5 --swath 400 \
       --gm 42828.37 --radius 3396.19 --j2 0.00195545 --rotation 24.622962 --year 686.9726
 
-It exits with 1 if no orbit fits, 2 for a mistake in the options, 3 if output was lost, and 102 if it
-runs out of memory.
+It exits with 1 if no orbit fits or no fleet will do, 2 for a mistake in the options, 3 if output was
+lost, and 102 if it runs out of memory.
+
+## Fleets
+`--satellites N` flies from 1 to 1,000 identical satellites, evenly spaced round one orbit. Satellite 2
+trails satellite 1 by 1/N of an orbit, and so on. `--max-days` then limits the days between the
+fleet's passes over a track, so each satellite's own cycle may be up to N times as long.
+
+Give `--max-satellites N` instead to find the smallest fleet, up to N, that has an orbit with full
+coverage. It prints that size, and then what `--satellites` would. A larger fleet isn't always full
+too, since different cycles fit it.
+
+    $ tmp/main --min-altitude 750 --max-altitude 820 --max-days 2 --swath 700 --max-satellites 10
+    Fewest satellites for full coverage: 2
+    Planet: GM 398600.4418 km^3/s^2, radius 6378.137 km, J2 0.00108263
+    Rotation 23.9344696 h, year 365.2421897 Earth days, so a day lasts 24.000 h
+    Fleet: 2 satellites in one plane, 180.000 degrees apart
+    Found 1 orbit, 1 with full coverage
+
+    Rank        Cycle  Revisit  Tracks  Altitude    Tilt  Swath  Spacing  Overlap     Coverage     Pixel
+          orbits/days     days                km     deg     km       km       km               relative
+       1         57/4        2      57    802.90  98.615  700.0    703.1    +12.4  100.0% full     1.071
+
+    Strip order for 57/4: 57 strips in 2 days, numbered westward along the equator
+
+    The day on which each neighboring strip is photographed, in a pattern that then repeats:
+      Strip  1  2
+        Day  1  2
+
+    Each satellite's strips, in the order flown:
+      Day 1, satellite 1:  1  5  9 13 17 21 25 29 33 37 41 45 49 53 57
+      Day 1, satellite 2:  3  7 11 15 19 23 27 31 35 39 43 47 51 55
+      Day 2, satellite 1:  4  8 12 16 20 24 28 32 36 40 44 48 52 56
+      Day 2, satellite 2:  2  6 10 14 18 22 26 30 34 38 42 46 50 54
+
+    Each new round hands every strip to the satellite that is 1 behind.
+
+A round is one revisit long, and the strip order is the first round's. In the next one here, satellite
+2 flies satellite 1's strips. Satellite 1 counts as one behind the last, so it flies satellite 2's.
 
 ## Reading the table
+- **Cycle** is each satellite's own, here and in `--cycle`.
+- **Revisit** is the days between a fleet's passes over one track, and **Tracks** counts its distinct
+  tracks. Satellites may share them: a pair on 72/5 flies 144, but a pair on 143/10 flies 143.
+  Spacing, overlap and coverage go by these tracks.
 - **Altitude** is the orbit's mean radius less the planet's radius at the equator.
 - **Tilt** is 0 for an orbit along the equator that goes the way the planet goes round the Sun,
   whichever way the planet spins.
@@ -63,28 +105,41 @@ some overlap to spare.
 Time and memory grow with the square of `--max-days`. For Earth from 400 to 1,000 km, 365 days take
 0.2 s, and 3,000 days take 13 s and 2.7 GB. They also grow with the length of the planet's day.
 
+A fleet of N has about N times as many orbits to list, and takes N times the time and memory. With 100
+satellites, those 365 days take 22 s and 6 GB. `--max-satellites` searches every size in turn, so its
+time grows with the square of the size that it reaches, while its memory is that size's. From 450 to
+650 km in 30 days, `--satellites 1000` takes 0.4 s, but ruling out every size up to 100 takes 1.3 s,
+and up to 1,000 takes two minutes. No search is refused for being slow or large.
+
 ## What's proved, and what's tested
 The proofs are about the search and the strip order, and stop before the printing. They take the
 formulas of physics as given, and don't rule out a panic or running out of memory.
 
 Proved:
-- Each cycle is in lowest terms, is no longer than you allowed, and is listed only once.
-- A cycle's strip order visits every track exactly once.
+- Each cycle is in lowest terms, has a revisit no longer than you allowed, and is listed only once.
+- A fleet's tracks and revisit are the passes and the days of all its satellites' cycles together, in
+  lowest terms, so a shared track counts once. For one satellite, they're the cycle's orbits and days.
+- A round's strip order visits every track exactly once, each by the satellite that's there on that
+  day. A round later, the satellite that's there is behind that one by the number of places given.
+- The fleet that's called fewest has an orbit that's rated full, and no smaller one has, among all the
+  cycles that would be listed for it. If no fleet is found, no size up to your limit has one.
 - An orbit is labeled full just when its strips are rated at least as wide along the equator as their
   spacing. Otherwise its coverage is their share of the spacing, to a billionth. Working out that
   width and spacing is only tested.
-- The strip widths of a full orbit add up to the whole equator, less a trillionth or two for rounding,
-  for a radius from 1e-30 to 1e30 km.
+- The strip widths of a full orbit, one for each distinct track, add up to the whole equator, less a
+  trillionth or two for rounding, for a radius from 1e-30 to 1e30 km.
 - No orbit is ranked above one with more coverage, or a lower one with as much.
 - The search runs from your lowest altitude up to a ceiling that can hold a local time. That's your
   highest altitude, or else the next float up can't hold one.
-- A cycle that's short enough is listed just when its orbits per day are between those at the two
-  ends of the search. If there's such a cycle, the request isn't refused, unless the planet has no
-  days or the numbers are too extreme.
+- A cycle whose revisit is short enough is listed just when its orbits per day are between those at
+  the two ends of the search. If there's such a cycle, the request isn't refused, unless the planet
+  has no days or the numbers are too extreme.
 - Each altitude is within your range, and has the tilt that the formula gives for it. It's where the
   orbits per day fall through the cycle's, to the last float, or else it's an end of the search.
-- When the search refuses a request, its reason is true. "The bulge is too weak" is proved of your
-  lowest altitude. Telling whether a planet has days, or has too extreme constants, is only tested.
+- When the search for orbits refuses a request, its reason is true. "The bulge is too weak" is proved
+  of your lowest altitude. Telling whether a planet has days, or has too extreme constants, is only
+  tested. The search for the fewest refuses just when the planet has no days, the bulge is too weak
+  or your largest fleet is too extreme. Which of those it reports is only tested.
 
 Only tested:
 - That the orbits per day and the bulge's pull only fall with height, so that nothing fits outside
@@ -92,11 +147,13 @@ Only tested:
   every size, each with an orbit planted on it that the search has to find.
 - The formulas for altitude and tilt, against five real missions, a textbook solver on six planets,
   the planted orbits and a step-by-step flight. In that flight, five orbits hold their local time
-  and their strips to 0.003 degrees a day.
+  and their strips to 0.003 degrees a day. So do fleets of 2, 3, 4 and 10 that follow them.
 - The strips' width and spacing, by laying each pass's pictures along the equator, on the six planets
   and the made-up ones. From the height and tilt that the orbit is rated at, they cover the listed
-  share, and on the six, the narrowest camera that's labeled full leaves no gap.
+  share, and on the six, the narrowest camera that's labeled full leaves no gap. On the six,
+  that's also tried with every satellite's pictures, for a few fleets of up to 6.
 - That height and tilt, by trimming orbits of the six planets and flying them step by step. No strip
   is rated wider than it's flown, to a ten-millionth.
 - Reading the options, the exit codes and all of the printing. On the six planets, every printed row
-  is checked against the textbook solver and the pictures.
+  is checked against the textbook solver and the pictures, for one satellite. A fleet's printed strip
+  order is checked against a list of every satellite's crossings, and its table against examples.
