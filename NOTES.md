@@ -1,9 +1,11 @@
 # Notes
 
 ## Open questions
-- **Which fleet makes `--max-satellites N` too extreme?** The largest. It's refused before any size is
-  tried, as `--satellites N` would be. The alternative is to refuse only on reaching such a size, but
-  the smaller ones could then have trillions of tracks or days, and all but never finish.
+- **Should `--max-satellites` accept gaps if `--min-overlap` allows them?** It doesn't. The ticket sizes
+  the fleet for the overlap, but calls it the fewest for full coverage, and rule 7 outranks it. So an
+  overlap of 0 or less gets the same size as none. The alternative needs a new first line and rule 7.
+- **Does an orbit shown as -0.0 meet `--min-overlap 0`?** It does, since the figures are compared as
+  numbers. Its gap is under 50 m, and it's still labeled gaps. The alternative is to put -0.0 below 0.
 
 ## Rules that must always hold
 1. An orbit that leaves gaps at the equator is never labeled full coverage. Nor is a fleet whose
@@ -14,10 +16,12 @@
 4. A listed orbit really keeps its local time, and really retraces its track after its cycle, to first
    order in J2.
 5. Every listed orbit is within my altitude range, its revisit is within my `--max-days`, and none
-   that fits is missed.
+   that fits my request is missed.
 6. No orbit is ranked above one that covers more, or that covers as much with sharper pictures.
 7. The fleet that's called fewest has full coverage, and no smaller one has it on any orbit that fits
-   my request.
+   my request, which includes any `--min-overlap`.
+8. No listed orbit shows less overlap than I asked for.
+9. Asking for an overlap never drops an orbit that shows that much, and never changes an orbit's figures.
 
 ## Other rules
 - Coverage ranks first, and counts up to 100%, so overlap earns nothing. The lower orbit then wins.
@@ -40,6 +44,8 @@
 - Both ends of the altitude range count. Any part of it that's too high to hold a local time is left out.
 - `--top` shortens only the table. The count and `--cycle` still go by all the orbits found, and a
   `--cycle` that isn't among them exits with 1.
+- An orbit that `--min-overlap` leaves out isn't among those found. If cycles fit but none is left,
+  that's reported, whatever `--cycle` is. The overlap is read as the nearest float, as every length is.
 - With two or more satellites, the strips flown have a line for each day and satellite that has a
   pass, by day and then satellite. They're padded to the widths of the revisit, N and the tracks.
 - A closing line says how many places behind each strip's next satellite is, from 1 to N − 1, unless
@@ -47,6 +53,10 @@
 - A fleet's size is printed without a comma, and so are the table's revisit and tracks.
 - `--max-satellites` passes over a size that no cycle fits, even if that's every size. Any other
   refusal is the same as without it. `--top` and `--cycle` never affect the size chosen.
+- With `--min-overlap`, it also passes over a size that has no full orbit left. If no size will do, it
+  reports `no fleet of up to N gives that overlap`. For a negative overlap it adds `with full coverage`,
+  since a fleet with gaps may well give that overlap.
+- The largest fleet decides whether `--max-satellites` is too extreme, before any size is tried.
 - `--satellites` and `--max-satellites` together exit with 2, even if one of them is 1.
 - J2 has to be above 0 and at most 0.05. Not far beyond that, the model can give one cycle two altitudes.
 - A request is refused as too extreme if a cycle could have over 2^53 days (N times `--max-days`), or
