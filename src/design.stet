@@ -26,6 +26,9 @@ pub data Orbit {
   coverage: Coverage,
 }
 
+// What neighboring strips share along the equator. It's negative for a gap.
+pub fn Orbit.overlap(self) -> F64 { @strip_width - @spacing }
+
 pub table Refusal   | message: Str {
   no_days           | "this planet keeps one face to the Sun, so it has no days to count"
   cannot_follow_sun | "the bulge is too weak at these altitudes to hold a local time at any tilt"

@@ -4,6 +4,7 @@ import ./coverage
 import ./cycles { Satellites }
 import ./design { Orbit, Request }
 import ./fleets { Fleet }
+import ./overlaps
 import ./planets { Planet }
 import ./strips { Pass }
 
@@ -54,7 +55,7 @@ pub fn ranking(request: Request, orbits: [Orbit], pixel_angle: F64?) -> Text {
       orbit.tilt.to_degrees().to_fixed(3),
       orbit.swath.to_fixed(1),
       orbit.spacing.to_fixed(1),
-      signed(orbit.strip_width - orbit.spacing),
+      overlaps.figure(orbit.overlap()),
       "{coverage.percent(orbit.coverage)} {coverage.label(orbit.coverage)}",
       pixel_size(orbit.altitude, request.lowest, pixel_angle),
     ])
@@ -76,11 +77,6 @@ pub fn ranking(request: Request, orbits: [Orbit], pixel_angle: F64?) -> Text {
 fn insert_fleet_cells(edit row: List<Text>, take revisit: Text, take tracks: Text) {
   row.insert(2, revisit)
   row.insert(3, tracks)
-}
-
-// Keeps the sign of a gap that's too thin to show.
-fn signed(overlap: F64) -> Text {
-  "{if overlap < 0.0 { "-" } else { "+" }}{overlap.abs().to_fixed(1)}"
 }
 
 // The ground under one pixel, straight down. Without the pixel's angle, that's only known as a
