@@ -4,6 +4,7 @@ import ./cameras { Camera }
 import ./coverage { Coverage }
 import ./cycles { Count, Cycle, Paces, Satellites }
 import ./fleets { Fleet }
+import ./overlaps
 import ./planets { Planet, Positive }
 
 pub data Request {
@@ -13,6 +14,7 @@ pub data Request {
   camera: Camera,
   max_days: Count,  // between the passes over one track
   satellites: Satellites = 1,
+  min_overlap: F64? = none,  // in km, as the table shows it
 } where lowest <= highest
 
 // Lengths are in km.
@@ -33,6 +35,7 @@ pub table Refusal   | message: Str {
   no_days           | "this planet keeps one face to the Sun, so it has no days to count"
   cannot_follow_sun | "the bulge is too weak at these altitudes to hold a local time at any tilt"
   no_cycle          | "no cycle that short repeats at these altitudes. Allow more days, or a wider range"
+  no_overlap        | "no orbit gives that overlap"
   too_extreme       | "these numbers are too extreme to compute with. Check their units"
 }
 
@@ -86,6 +89,8 @@ pub fn ranked_orbits(request: Request) -> List<Orbit> {
   ceiling = ceiling_to_search(request)
   var orbits = candidates(request, ceiling).map(cycle => solve(request, ceiling, cycle))
   if orbits.is_empty() { fail Refusal.no_cycle }
+  orbits.retain(orbit => has_overlap(request, orbit))
+  if orbits.is_empty() { fail Refusal.no_overlap }
   rank(edit orbits)
   orbits
 }
@@ -136,6 +141,11 @@ fn ceiling_to_search(request: Request) -> Positive {
 
 fn candidates(request: Request, ceiling: F64) -> List<Cycle> {
   cycles.candidates(paces_up_to(request, ceiling), request.max_days, request.satellites)
+}
+
+fn has_overlap(request: Request, orbit: Orbit) -> Bool {
+  least = request.min_overlap else return true
+  overlaps.shows_at_least(orbit.overlap(), least)
 }
 
 // Whether the planet has days, and the numbers up to the ceiling aren't too extreme.

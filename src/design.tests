@@ -282,3 +282,17 @@ test "the fewest is the first size whose list has an orbit that's labeled full" 
   first = sizes.find_where(satellites => has_full_orbit(Request { ..request, satellites }))
   expect fewest_satellites(request) == first.map(index => index + 1)
 }
+
+test "an overlap that no orbit gives is refused, unless no cycle fits at all" {
+  request = Request { ..landsat, min_overlap: 185.0 }
+  expect ranked_orbits(request) fails :no_overlap
+  expect ranked_orbits(Request { ..request, max_days: 1 }) fails :no_cycle
+}
+
+test "the orbits that have the overlap keep their order and their figures" {
+  request = Request { ..landsat, camera: :field_of_view(60.0), max_days: 4 }
+  [best, second, third, last] = ranked_orbits(request) else panic("there are four")
+  expect ranked_orbits(Request { ..request, min_overlap: 93.9 }) == [best]
+  expect ranked_orbits(Request { ..request, min_overlap: -104.8 }) == [best, second, third]
+  expect ranked_orbits(Request { ..request, min_overlap: -1e308 }) == [best, second, third, last]
+}
