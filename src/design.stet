@@ -95,8 +95,8 @@ pub fn ranked_orbits(request: Request) -> List<Orbit> {
   orbits
 }
 
-// Finds the smallest fleet, up to the request's own, that has full coverage on some orbit. Every
-// size is tried, since a larger fleet may share more tracks and cover less.
+// Finds the smallest fleet, up to the request's own, that has full coverage on some orbit that
+// would be listed. Every size is tried, since a larger fleet may share more tracks and cover less.
 pub fn fewest_satellites(request: Request) -> Satellites? {
   spec top = request.planet.ceiling(request.lowest, request.highest)
   claim succeeds == (top is some(altitude) and is_searchable(request, altitude))
@@ -119,13 +119,17 @@ pub fn fewest_satellites(request: Request) -> Satellites? {
     }
 
     sized = Request { ..request, satellites }
-    if candidates(sized, ceiling)
-        .any(cycle => solve(sized, ceiling, cycle).coverage == coverage.whole) {
+    if candidates(sized, ceiling).any(cycle => will_do(sized, solve(sized, ceiling, cycle))) {
       return satellites
     }
   }
 
   none
+}
+
+// The overlap alone isn't enough, since one of 0 or less lets in orbits with gaps.
+fn will_do(request: Request, orbit: Orbit) -> Bool {
+  orbit.coverage == coverage.whole and has_overlap(request, orbit)
 }
 
 // The highest altitude to search. It fails if the request can't be searched at all.

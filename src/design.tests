@@ -243,7 +243,11 @@ test "a track that two satellites share counts once" {
 }
 
 fn has_full_orbit(request: Request) -> Bool {
-  listed = ranked_orbits(request) catch :no_cycle { [] }
+  listed = ranked_orbits(request) catch e {
+    expect e is :no_cycle | :no_overlap
+    []
+  }
+
   listed.any(orbit => coverage.label(orbit.coverage) == "full")
 }
 
@@ -256,6 +260,7 @@ test "the fewest is found even if the largest fleet allowed has no full orbit" {
 type Depth = Int where 0 <= it <= 200
 type Width = Int where 20 <= it <= 1500
 type Most = Int where 1 <= it <= 20
+type Percent = Int where -100 <= it <= 100
 
 test "the fewest is the first size whose list has an orbit that's labeled full" (
   lowest: Kilometers,
@@ -263,6 +268,7 @@ test "the fewest is the first size whose list has an orbit that's labeled full" 
   width: Width,
   max_days: FewDays,
   most: Most,
+  overlap: Percent,
 ) {
   request = Request {
     planet: earth,
@@ -271,6 +277,7 @@ test "the fewest is the first size whose list has an orbit that's labeled full" 
     camera: :swath(F64(width)),
     max_days,
     satellites: most,
+    min_overlap: each(none, F64(width * overlap) / 100.0),
   }
 
   if not earth.can_follow_sun(request.lowest) {
@@ -295,4 +302,24 @@ test "the orbits that have the overlap keep their order and their figures" {
   expect ranked_orbits(Request { ..request, min_overlap: 93.9 }) == [best]
   expect ranked_orbits(Request { ..request, min_overlap: -104.8 }) == [best, second, third]
   expect ranked_orbits(Request { ..request, min_overlap: -1e308 }) == [best, second, third, last]
+}
+
+// A pair on 57/4 has 12.4 km to spare. A lone satellite on 43/3 leaves gaps.
+test "the fewest has the overlap, and full coverage even if the overlap allows gaps" {
+  request = Request {
+    planet: earth,
+    lowest: 750.0,
+    highest: 820.0,
+    camera: :swath(700.0),
+    max_days: 2,
+    satellites: 10,
+  }
+
+  expect fewest_satellites(Request { ..request, min_overlap: 12.4 }) == 2
+  expect fewest_satellites(Request { ..request, min_overlap: 12.41 }) == 4
+  expect fewest_satellites(Request { ..request, min_overlap: 720.0 }) is none
+
+  lenient = Request { ..request, max_days: 3, min_overlap: -1000.0 }
+  expect ranked_orbits(Request { ..lenient, satellites: 1 }).size == 1
+  expect fewest_satellites(lenient) == 2
 }
