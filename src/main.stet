@@ -21,6 +21,7 @@ data Options {
   pixel_angle: PixelAngle?,  // what one pixel takes in, to show resolution in meters
   satellites: Satellites?,  // fly this many, evenly spaced round one orbit
   max_satellites: Satellites?,  // find the smallest fleet with full coverage, up to this many
+  min_overlap: F64?,  // list only the orbits whose Overlap, as printed, is at least this
   top: Count?,  // list only this many of the best orbits
   cycle: Cycle?,  // print this cycle's strip order, and not the best one's
   gm: Positive = earth.gm,  // the planet's gravitational parameter
@@ -43,6 +44,7 @@ Options is cli.Cli {
   pixel_angle as "--pixel-angle MICRORADIANS",
   satellites as "--satellites N",
   max_satellites as "--max-satellites N",
+  min_overlap as "--min-overlap KM",
   top as "--top N",
   cycle as "--cycle ORBITS/DAYS",
   gm as "--gm KM3/S2",
@@ -71,6 +73,7 @@ fn Options.request(self) -> Request {
     camera: @camera(),
     max_days: @max_days,
     satellites: @satellites else 1,
+    min_overlap: @min_overlap,
   }
 }
 
@@ -98,6 +101,12 @@ fn plan(options: Options, request: Request) -> Text {
   sections.join("\n")
 }
 
+// A fleet may well give a negative overlap, and be passed over for its gaps.
+fn fleet_goal(options: Options) -> Str {
+  least = options.min_overlap else return "full coverage"
+  if least < 0.0 { "that overlap with full coverage" } else { "that overlap" }
+}
+
 fn report_error(exit_code: u8, message: Str) -> u8 {
   io.report(exit_code, "orbit: {system.unquoted_line(message)}")
 }
@@ -109,7 +118,8 @@ fn main() -> u8 {
       design.Refusal(refusal) =>
         report_error(if refusal is :too_extreme { 2 } else { 1 }, refusal.message)
       NotFound(missing) => report_error(1, "{missing.cycle} isn't among the orbits found")
-      NoFleet(limit) => report_error(1, "no fleet of up to {limit.most} gives full coverage")
+      NoFleet(limit) =>
+        report_error(1, "no fleet of up to {limit.most} gives {fleet_goal(options)}")
     }
   }
 

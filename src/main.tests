@@ -454,6 +454,194 @@ test "--satellites and --max-satellites together exit with 2" with scenarios {
   })
 }
 
+test "an orbit shown as +14.5 meets an overlap of 14.5" with scenarios {
+  arguments = "--min-altitude 750 --max-altitude 820 --max-days 5 --fov 20.6 --satellites 2"
+    + " --min-overlap 14.5"
+  expected = """
+    Planet: GM 398600.4418 km^3/s^2, radius 6378.137 km, J2 0.00108263
+    Rotation 23.9344696 h, year 365.2421897 Earth days, so a day lasts 24.000 h
+    Fleet: 2 satellites in one plane, 180.000 degrees apart
+    Found 2 orbits, 2 with full coverage
+
+    Rank        Cycle  Revisit  Tracks  Altitude    Tilt  Swath  Spacing  Overlap     Coverage     Pixel
+          orbits/days     days                km     deg     km       km       km               relative
+       1       143/10        5     143    786.12  98.545  288.5    280.2    +14.5  100.0% full     1.048
+       2         71/5        5     142    819.79  98.687  300.7    282.2    +25.2  100.0% full     1.093
+
+    Strip order for 143/10: 143 strips in 5 days, numbered westward along the equator
+
+    The day on which each neighboring strip is photographed, in a pattern that then repeats:
+      Strip  1  2  3  4  5
+        Day  1  4  2  5  3
+
+    Each satellite's strips, in the order flown:
+      Day 1, satellite 1:   1  11  21  31  41  51  61  71  81  91 101 111 121 131 141
+      Day 1, satellite 2:   6  16  26  36  46  56  66  76  86  96 106 116 126 136
+      Day 2, satellite 1:   8  18  28  38  48  58  68  78  88  98 108 118 128 138
+      Day 2, satellite 2:   3  13  23  33  43  53  63  73  83  93 103 113 123 133 143
+      Day 3, satellite 1:   5  15  25  35  45  55  65  75  85  95 105 115 125 135
+      Day 3, satellite 2:  10  20  30  40  50  60  70  80  90 100 110 120 130 140
+      Day 4, satellite 1:   2  12  22  32  42  52  62  72  82  92 102 112 122 132 142
+      Day 4, satellite 2:   7  17  27  37  47  57  67  77  87  97 107 117 127 137
+      Day 5, satellite 1:   9  19  29  39  49  59  69  79  89  99 109 119 129 139
+      Day 5, satellite 2:   4  14  24  34  44  54  64  74  84  94 104 114 124 134
+
+    Each new round hands every strip to the satellite that is 1 behind.
+
+    """
+  with_tool(() => {
+    expect run_command(arguments) == CommandResult { stdout: expected }
+  })
+}
+
+test "it doesn't meet 14.51, and the count and --top go by what's left" with scenarios {
+  arguments = "--min-altitude 750 --max-altitude 820 --max-days 5 --fov 20.6 --satellites 2"
+    + " --min-overlap 14.51 --top 1"
+  expected = """
+    Planet: GM 398600.4418 km^3/s^2, radius 6378.137 km, J2 0.00108263
+    Rotation 23.9344696 h, year 365.2421897 Earth days, so a day lasts 24.000 h
+    Fleet: 2 satellites in one plane, 180.000 degrees apart
+    Found 1 orbit, 1 with full coverage
+
+    Rank        Cycle  Revisit  Tracks  Altitude    Tilt  Swath  Spacing  Overlap     Coverage     Pixel
+          orbits/days     days                km     deg     km       km       km               relative
+       1         71/5        5     142    819.79  98.687  300.7    282.2    +25.2  100.0% full     1.093
+
+    Strip order for 71/5: 142 strips in 5 days, numbered westward along the equator
+
+    The day on which each neighboring strip is photographed, in a pattern that then repeats:
+      Strip  1  2  3  4  5
+        Day  1  3  5  2  4
+
+    Each satellite's strips, in the order flown:
+      Day 1, satellite 1:   1  11  21  31  41  51  61  71  81  91 101 111 121 131 141
+      Day 1, satellite 2:   6  16  26  36  46  56  66  76  86  96 106 116 126 136
+      Day 2, satellite 1:   9  19  29  39  49  59  69  79  89  99 109 119 129 139
+      Day 2, satellite 2:   4  14  24  34  44  54  64  74  84  94 104 114 124 134
+      Day 3, satellite 1:   7  17  27  37  47  57  67  77  87  97 107 117 127 137
+      Day 3, satellite 2:   2  12  22  32  42  52  62  72  82  92 102 112 122 132 142
+      Day 4, satellite 1:   5  15  25  35  45  55  65  75  85  95 105 115 125 135
+      Day 4, satellite 2:  10  20  30  40  50  60  70  80  90 100 110 120 130 140
+      Day 5, satellite 1:   3  13  23  33  43  53  63  73  83  93 103 113 123 133
+      Day 5, satellite 2:   8  18  28  38  48  58  68  78  88  98 108 118 128 138
+
+    """
+  with_tool(() => {
+    expect run_command(arguments) == CommandResult { stdout: expected }
+  })
+}
+
+test "a negative overlap lets in gaps up to that size" with scenarios {
+  arguments = "--min-altitude 600 --max-altitude 800 --max-days 4 --fov 60 --pixel-angle 42.5"
+    + " --min-overlap -200 --cycle 44/3"
+  expected = """
+    Planet: GM 398600.4418 km^3/s^2, radius 6378.137 km, J2 0.00108263
+    Rotation 23.9344696 h, year 365.2421897 Earth days, so a day lasts 24.000 h
+    Found 3 orbits, 2 with full coverage
+
+    Rank        Cycle  Altitude    Tilt  Swath  Spacing  Overlap     Coverage   Pixel
+          orbits/days        km     deg     km       km       km                    m
+       1         59/4    639.35  97.943  758.6    679.2    +93.9  100.0% full  27.172
+       2         43/3    774.99  98.498  921.6    932.0     +9.5  100.0% full  32.937
+       3         44/3    665.96  98.050  790.5    910.8   -104.8   88.4% gaps  28.303
+
+    Strip order for 44/3: 44 strips, numbered westward along the equator
+
+    The day on which each neighboring strip is photographed, in a pattern that then repeats:
+      Strip  1  2  3
+        Day  1  2  3
+
+    Every strip, in the order flown:
+      Day 1:  1  4  7 10 13 16 19 22 25 28 31 34 37 40 43
+      Day 2:  2  5  8 11 14 17 20 23 26 29 32 35 38 41 44
+      Day 3:  3  6  9 12 15 18 21 24 27 30 33 36 39 42
+
+    """
+  with_tool(() => {
+    expect run_command(arguments) == CommandResult { stdout: expected }
+  })
+}
+
+test "the fleet is sized for the overlap" with scenarios {
+  arguments = "--min-altitude 750 --max-altitude 820 --max-days 2 --swath 700 --max-satellites 10"
+    + " --min-overlap 20"
+  expected = """
+    Fewest satellites for full coverage: 4
+    Planet: GM 398600.4418 km^3/s^2, radius 6378.137 km, J2 0.00108263
+    Rotation 23.9344696 h, year 365.2421897 Earth days, so a day lasts 24.000 h
+    Fleet: 4 satellites in one plane, 90.000 degrees apart
+    Found 1 orbit, 1 with full coverage
+
+    Rank        Cycle  Revisit  Tracks  Altitude    Tilt  Swath  Spacing  Overlap     Coverage     Pixel
+          orbits/days     days                km     deg     km       km       km               relative
+       1        115/8        2     115    761.13  98.440  700.0    348.5   +366.4  100.0% full     1.015
+
+    Strip order for 115/8: 115 strips in 2 days, numbered westward along the equator
+
+    The day on which each neighboring strip is photographed, in a pattern that then repeats:
+      Strip  1  2
+        Day  1  2
+
+    Each satellite's strips, in the order flown:
+      Day 1, satellite 1:   1   9  17  25  33  41  49  57  65  73  81  89  97 105 113
+      Day 1, satellite 2:   3  11  19  27  35  43  51  59  67  75  83  91  99 107 115
+      Day 1, satellite 3:   5  13  21  29  37  45  53  61  69  77  85  93 101 109
+      Day 1, satellite 4:   7  15  23  31  39  47  55  63  71  79  87  95 103 111
+      Day 2, satellite 1:   6  14  22  30  38  46  54  62  70  78  86  94 102 110
+      Day 2, satellite 2:   8  16  24  32  40  48  56  64  72  80  88  96 104 112
+      Day 2, satellite 3:   2  10  18  26  34  42  50  58  66  74  82  90  98 106 114
+      Day 2, satellite 4:   4  12  20  28  36  44  52  60  68  76  84  92 100 108
+
+    Each new round hands every strip to the satellite that is 3 behind.
+
+    """
+  with_tool(() => {
+    expect run_command(arguments) == CommandResult { stdout: expected }
+  })
+}
+
+test "an overlap that leaves no orbit, or not the one asked for, exits with 1" with scenarios {
+  request = "{range} --max-days 4 --fov 60"
+  with_tool(() => {
+    for rest in ["94", "94 --cycle 59/4", "1e308"] {
+      expect run_command("{request} --min-overlap {rest}")
+        == refused(1, "no orbit gives that overlap")
+    }
+
+    expect run_command("{request} --min-overlap 10 --cycle 43/3")
+      == refused(1, "43/3 isn't among the orbits found")
+  })
+}
+
+test "no fleet is offered if none gives the overlap with full coverage" with scenarios {
+  request = "--min-altitude 750 --max-altitude 820 --swath 700"
+  with_tool(() => {
+    expect run_command("{request} --max-days 2 --max-satellites 3 --min-overlap 20")
+      == refused(1, "no fleet of up to 3 gives that overlap")
+
+    // No cycle fits the first, and only one with gaps fits the second.
+    expect run_command("{request} --max-days 2 --max-satellites 1 --min-overlap 0")
+      == refused(1, "no fleet of up to 1 gives that overlap")
+    expect run_command("{request} --max-days 3 --max-satellites 1 --min-overlap -1000")
+      == refused(1, "no fleet of up to 1 gives that overlap with full coverage")
+  })
+}
+
+test "an overlap has to be a finite number" with scenarios {
+  with_tool(() => {
+    for overlap in ["inf", "nan", "1e999", "-1e999", "2km", "+-2"] {
+      expect run_command("{range} --max-days 4 --fov 60 --min-overlap {overlap}")
+        == refused(2, "--min-overlap has to be a number, such as 0.5 or 1e-8 (see --help)")
+    }
+
+    // The parser takes this one for an option.
+    expect run_command("{range} --max-days 4 --fov 60 --min-overlap -inf") == refused(
+      2,
+      "--min-overlap needs a value after it, and a value that starts with a dash has to be joined to it (see --help)",
+    )
+  })
+}
+
 fn number(word: Str) -> F64 { word.trim_suffix("%").to_float() else panic("not a number") }
 
 // Checks one printed row against the textbook's orbit, and the pictures that are taken from it.
