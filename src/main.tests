@@ -642,6 +642,90 @@ test "an overlap has to be a finite number" with scenarios {
   })
 }
 
+// Each of the table's rows, as its cells. The Overlap is the fourth from the end.
+fn table_cells(output: Str) -> List<List<Text>> {
+  output.lines().filter(line => line.contains("% ")).map(row => row.words().map(word => "{word}"))
+}
+
+fn overlap_cell(row: [Text]) -> Text { row[row.size - 4] }
+
+// It's a whole number, so that comparing two takes no rounding.
+fn overlap_tenths(row: [Text]) -> Int {
+  overlap_cell(row).replace(".", "").to_int() else panic("not a figure")
+}
+
+type Swath = Int where 1 <= it <= 1500
+type SmallFleet = Int where 1 <= it <= 6
+
+test "a figure that's copied from the table lists just the rows that show as much, unchanged" (
+  swath: Swath,
+  satellites: SmallFleet,
+  pick: u8,
+) with scenarios {
+  request = "{range} --max-days 5 --swath {swath} --satellites {satellites}"
+  with_tool(() => {
+    rows = table_cells(run_command(request).stdout)
+    copied = rows[Int(pick) % rows.size]
+    expected = rows.filter(row => overlap_tenths(row) >= overlap_tenths(copied))
+
+    output = run_command("{request} --min-overlap {overlap_cell(copied)}").stdout
+    listed = table_cells(output)
+    expect listed.size == expected.size
+    for index, row in listed {
+      expect row[0] == "{index + 1}" and row[1..] == expected[index][1..]
+    }
+
+    full_count = expected.count(row => row.has("full"))
+    expect output.contains(
+      "Found {expected.size.with_noun("orbit", "orbits")}, {full_count} with full coverage\n"
+    )
+
+    best = run_command("{request} --cycle {expected[0][1]}").stdout
+    expect output.cut_text("Strip order").1 == best.cut_text("Strip order").1
+  })
+}
+
+const daily = "--min-altitude 450 --max-altitude 650 --max-days 1 --swath 24"
+
+test "daily pictures with 2 km to spare take 117 satellites" with scenarios {
+  with_tool(() => {
+    planned = run_command("{daily} --min-overlap 2 --satellites 117").stdout
+    expect run_command("{daily} --min-overlap 2 --max-satellites 1000")
+      == CommandResult { stdout: "Fewest satellites for full coverage: 117\n{planned}" }
+  })
+}
+
+test "an overlap that allows gaps never gets a fleet with gaps called the fewest" with scenarios {
+  request = "{daily} --min-overlap {each("0", "-0.0", "-0.1", "-5", "-1e308")}"
+  with_tool(() => {
+    planned = run_command("{request} --satellites 107").stdout
+    expect planned.contains(", 1 with full coverage\n") and planned.contains("-0.0   99.9% gaps")
+    expect run_command("{request} --max-satellites 1000")
+      == CommandResult { stdout: "Fewest satellites for full coverage: 107\n{planned}" }
+  })
+}
+
+test "a gap that's shown as -0.0 meets 0, but isn't full coverage" with scenarios {
+  request = "--min-altitude 699 --max-altitude 700 --max-days 16 --swath 168.58"
+  with_tool(() => {
+    expect run_command("{request} --min-overlap 0") == run_command(request)
+    expect run_command("{request} --min-overlap 0.001") == refused(1, "no orbit gives that overlap")
+    expect run_command("{request} --min-overlap 0 --max-satellites 1")
+      == refused(1, "no fleet of up to 1 gives that overlap")
+  })
+}
+
+test "--min-overlap keeps the other refusals" with scenarios {
+  mistake = each("--j2 1e-6", "--rotation 240 --year 10", "--gm 1e308")
+  request = "{range} --max-days 4 --fov 60 {mistake} {each("", "--max-satellites 6")}"
+  with_tool(() => {
+    for arguments in [request, "{range} --max-days 1 --fov 60"] {
+      refusal = run_command(arguments)
+      expect refusal.exit_code != 0 and run_command("{arguments} --min-overlap 5000") == refusal
+    }
+  })
+}
+
 fn number(word: Str) -> F64 { word.trim_suffix("%").to_float() else panic("not a number") }
 
 // Checks one printed row against the textbook's orbit, and the pictures that are taken from it.
