@@ -50,15 +50,19 @@ pub fn ranked_orbits(request: Request) -> List<Orbit> {
     every orbit in result { goes_round_if_full(request, orbit) }
   }
 
+  claim if succeeds {
+    every orbit in result { shows_enough(request, orbit) }
+  }
+
   claim if succeeds { result.size > 0 and is_ranked(result) }
 
   // A cycle whose pace is between those at the two ends of the range is never missed or refused,
-  // and no other is listed.
+  // unless it shows too little overlap, and no other is listed.
   spec top = request.planet.ceiling(request.lowest, request.highest)
   claim if succeeds { top is some(altitude) and is_searchable(request, altitude) }
   claim if top is some(altitude) and is_searchable(request, altitude) {
     every cycle: Cycle {
-      is_in_range(request, altitude, cycle)
+      is_wanted(request, altitude, cycle)
         == (succeeds and any orbit in result { orbit.cycle == cycle })
     }
   }
@@ -67,10 +71,10 @@ pub fn ranked_orbits(request: Request) -> List<Orbit> {
     every orbit in result { is_solved(request, altitude, orbit) }
   }
 
-  // Each has the coverage that `fewest_satellites` goes by.
+  // Each has the figures that `fewest_satellites` goes by, whatever overlap is asked for.
   claim if succeeds and top is some(altitude) {
     every orbit in result {
-      orbit.coverage == solve(request, altitude, orbit.cycle).coverage
+      identical(orbit, plain_orbit(request, altitude, orbit.cycle))
     }
   }
 
@@ -86,10 +90,29 @@ pub fn ranked_orbits(request: Request) -> List<Orbit> {
     top is some(altitude) and every cycle: Cycle { not is_in_range(request, altitude, cycle) }
   }
 
+  claim if fails :no_overlap {
+    top is some(altitude)
+      and (any cycle: Cycle { is_in_range(request, altitude, cycle) })
+      and every cycle: Cycle { not is_wanted(request, altitude, cycle) }
+  }
+
   ceiling = ceiling_to_search(request)
   var orbits = candidates(request, ceiling).map(cycle => solve(request, ceiling, cycle))
+  prove every orbit in orbits { identical(orbit, plain_orbit(request, ceiling, orbit.cycle)) }
+  prove every cycle: Cycle {
+    is_in_range(request, ceiling, cycle) == any orbit in orbits { orbit.cycle == cycle }
+  }
+
   if orbits.is_empty() { fail Refusal.no_cycle }
-  orbits.retain(orbit => has_overlap(request, orbit))
+  keep_overlapping(request, edit orbits)
+  prove every orbit in orbits { identical(orbit, plain_orbit(request, ceiling, orbit.cycle)) }
+  prove every orbit in orbits { meets(request, orbit) }
+  prove every orbit in orbits { goes_round_if_full(request, orbit) }
+  prove every orbit in orbits { is_solved(request, ceiling, orbit) }
+  prove every cycle: Cycle {
+    is_wanted(request, ceiling, cycle) == any orbit in orbits { orbit.cycle == cycle }
+  }
+
   if orbits.is_empty() { fail Refusal.no_overlap }
   rank(edit orbits)
   orbits
@@ -101,6 +124,7 @@ pub fn fewest_satellites(request: Request) -> Satellites? {
   spec top = request.planet.ceiling(request.lowest, request.highest)
   claim succeeds == (top is some(altitude) and is_searchable(request, altitude))
   claim never fails :no_cycle
+  claim never fails :no_overlap
   claim if succeeds and result is some(fewest) and top is some(altitude) {
     fewest <= request.satellites and any cycle: Cycle { is_full(request, fewest, altitude, cycle) }
   }
@@ -147,7 +171,27 @@ fn candidates(request: Request, ceiling: F64) -> List<Cycle> {
   cycles.candidates(paces_up_to(request, ceiling), request.max_days, request.satellites)
 }
 
+fn keep_overlapping(request: Request, edit orbits: List<Orbit>) {
+  claim every orbit in orbits {
+    shows_enough(request, orbit) and any before in old orbits { identical(before, orbit) }
+  }
+
+  claim every before in old orbits {
+    if shows_enough(request, before) {
+      any orbit in orbits { identical(before, orbit) }
+    }
+  }
+
+  claim if (old orbits).all_distinct(orbit => orbit.cycle) {
+    orbits.all_distinct(orbit => orbit.cycle)
+  }
+
+  orbits.retain(orbit => has_overlap(request, orbit))
+}
+
 fn has_overlap(request: Request, orbit: Orbit) -> Bool {
+  claim result == shows_enough(request, orbit)
+
   least = request.min_overlap else return true
   overlaps.shows_at_least(orbit.overlap(), least)
 }
@@ -169,11 +213,27 @@ spec fn is_in_range(request: Request, ceiling: F64, cycle: Cycle) -> Bool {
     and F64(cycle.orbits) <= request.planet.pace(request.lowest) * days
 }
 
+// The cycle's orbit when no overlap is asked for.
+spec fn plain_orbit(request: Request, ceiling: F64, cycle: Cycle) -> Orbit {
+  solve(Request { ..request, min_overlap: none }, ceiling, cycle)
+}
+
+// Whether the orbit's printed overlap, read as a number, is as much as was asked for.
+spec fn shows_enough(request: Request, orbit: Orbit) -> Bool {
+  least = request.min_overlap else return true
+  overlaps.figure(orbit.strip_width - orbit.spacing).to_float() is some(shown) and shown >= least
+}
+
+spec fn is_wanted(request: Request, ceiling: F64, cycle: Cycle) -> Bool {
+  is_in_range(request, ceiling, cycle)
+    and shows_enough(request, plain_orbit(request, ceiling, cycle))
+}
+
 // Whether a fleet of this size has the cycle in its list, with full coverage.
 spec fn is_full(request: Request, satellites: Satellites, ceiling: F64, cycle: Cycle) -> Bool {
   sized = Request { ..request, satellites }
-  is_in_range(sized, ceiling, cycle)
-    and coverage.label(solve(sized, ceiling, cycle).coverage) == "full"
+  is_wanted(sized, ceiling, cycle)
+    and coverage.label(plain_orbit(sized, ceiling, cycle).coverage) == "full"
 }
 
 spec fn meets(request: Request, orbit: Orbit) -> Bool {
