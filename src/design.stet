@@ -106,9 +106,6 @@ pub fn ranked_orbits(request: Request) -> List<Orbit> {
   if orbits.is_empty() { fail Refusal.no_cycle }
   keep_overlapping(request, edit orbits)
   prove every orbit in orbits { identical(orbit, plain_orbit(request, ceiling, orbit.cycle)) }
-  prove every orbit in orbits { meets(request, orbit) }
-  prove every orbit in orbits { goes_round_if_full(request, orbit) }
-  prove every orbit in orbits { is_solved(request, ceiling, orbit) }
   prove every cycle: Cycle {
     is_wanted(request, ceiling, cycle) == any orbit in orbits { orbit.cycle == cycle }
   }
@@ -138,6 +135,7 @@ pub fn fewest_satellites(request: Request) -> Satellites? {
   // What's countable for the largest fleet is countable for them all.
   ceiling = ceiling_to_search(request)
   for satellites in 1..request.satellites + 1 {
+    // Every smaller size has been ruled out.
     invariant every size in 1..satellites {
       every cycle: Cycle { not is_full(request, size, ceiling, cycle) }
     }

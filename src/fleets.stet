@@ -58,6 +58,8 @@ proof fn no_factor_left(
 
   if groups % factor == 0 {
     prove days % (sharing * factor) == 0 and satellites % (sharing * factor) == 0
+
+    // Every common factor divides the greatest, which is too small for this one.
     prove sharing % (sharing * factor) == 0
   }
 }
