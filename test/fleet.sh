@@ -41,3 +41,9 @@ awk '
 "$PROGRAM" $request --swath 1 --max-satellites 1000 --top 5 > sized
 "$PROGRAM" $request --swath 1 --satellites 86 --top 5 > planned
 { echo 'Fewest satellites for full coverage: 86'; cat planned; } | cmp - sized
+
+# Asking for an overlap leaves just the rows that show as much, in order and unchanged but for rank.
+"$PROGRAM" $request --swath 0.2 --satellites 1000 --min-overlap 0.1 > left
+awk '/% (full|gaps)/ && $9 + 0 >= 0.1 { $1 = ++rank; print }' out > expected
+[ "$(wc -l < expected)" -lt "$(grep -c '% full' out)" ] || { echo 'no full orbit is left out'; exit 1; }
+awk '/% (full|gaps)/ { $1 = $1; print }' left | cmp - expected
