@@ -3,7 +3,7 @@
 Designs circular orbits that cross the equator at a fixed local time and retrace their ground track
 after a whole number of days. It solves altitude and tilt for every repeat cycle that fits, ranks
 the orbits by coverage and resolution, and prints the order in which strips get photographed.
-It plans fleets too, and finds how many satellites full coverage takes.
+It plans fleets too, and finds how many satellites full coverage takes, with any overlap that you need.
 
 `stet build` writes the program to tmp/main.
 
@@ -79,6 +79,22 @@ too, since different cycles fit it.
 A round is one revisit long, and the strip order is the first round's. In the next one here, satellite
 2 flies satellite 1's strips. Satellite 1 counts as one behind the last, so it flies satellite 2's.
 
+## Overlap to spare
+`--min-overlap KM` lists only the orbits whose Overlap is at least KM, for one satellite or a fleet. It
+goes by the figure that's printed, so you can copy one from the table. An orbit shown as +14.5 meets
+14.5, but not 14.51, and may really have up to 50 m less. A negative KM lets in gaps up to that size,
+and 0 lets in one that's shown as -0.0.
+
+The orbits that are left keep their order and their figures, and are ranked from 1. The count, `--top`,
+`--cycle` and the strip order go by them alone. If none is left, it exits with 1.
+
+`--max-satellites` then finds the smallest fleet that has both the overlap and full coverage. So a KM
+of 0 or less never makes the fleet smaller. These daily pictures take 107 satellites if their strips
+may only just meet, but 117 with 2 km to spare:
+
+    tmp/main --min-altitude 450 --max-altitude 650 --max-days 1 --swath 24 \
+      --max-satellites 1000 --min-overlap 2
+
 ## Reading the table
 - **Cycle** is each satellite's own, here and in `--cycle`.
 - **Revisit** is the days between a fleet's passes over one track, and **Tracks** counts its distinct
@@ -100,7 +116,7 @@ orbit needs trimming before it repeats exactly. Flown as listed, its track slips
 day on Earth, and by 40 km in a low orbit of Saturn. Trimming moves a low Earth orbit's tilt by about
 0.01 degrees, but one that's nearly flat by over a degree. Coverage allows for that, so it may be
 underrated by as much as half near 180 degrees. There's no drag, terrain or pointing error, so leave
-some overlap to spare.
+some overlap to spare, by `--min-overlap`.
 
 Time and memory grow with the square of `--max-days`. For Earth from 400 to 1,000 km, 365 days take
 0.2 s, and 3,000 days take 13 s and 2.7 GB. They also grow with the length of the planet's day.
@@ -109,7 +125,8 @@ A fleet of N has about N times as many orbits to list, and takes N times the tim
 satellites, those 365 days take 22 s and 6 GB. `--max-satellites` searches every size in turn, so its
 time grows with the square of the size that it reaches, while its memory is that size's. From 450 to
 650 km in 30 days, `--satellites 1000` takes 0.4 s, but ruling out every size up to 100 takes 1.3 s,
-and up to 1,000 takes two minutes. No search is refused for being slow or large.
+and up to 1,000 takes two minutes. No search is refused for being slow or large, even for an overlap
+that no fleet could give.
 
 ## What's proved, and what's tested
 The proofs are about the search and the strip order, and stop before the printing. They take the
@@ -121,8 +138,12 @@ Proved:
   lowest terms, so a shared track counts once. For one satellite, they're the cycle's orbits and days.
 - A round's strip order visits every track exactly once, each by the satellite that's there on that
   day. A round later, the satellite that's there is behind that one by the number of places given.
-- The fleet that's called fewest has an orbit that's rated full, and no smaller one has, among all the
-  cycles that would be listed for it. If no fleet is found, no size up to your limit has one.
+- The fleet that's called fewest has an orbit that's rated full and shows any overlap that you asked
+  for. No smaller one has, among all the cycles that would be listed for it. If no fleet is found, no
+  size up to your limit has one.
+- No listed orbit's Overlap figure, read as a number, is less than you asked for. Asking never drops an
+  orbit whose figure is that much, and never changes an orbit's figures. Rounding the overlap to that
+  figure, and putting it in the table, are only tested.
 - An orbit is labeled full just when its strips are rated at least as wide along the equator as their
   spacing. Otherwise its coverage is their share of the spacing, to a billionth. Working out that
   width and spacing is only tested.
@@ -132,8 +153,8 @@ Proved:
 - The search runs from your lowest altitude up to a ceiling that can hold a local time. That's your
   highest altitude, or else the next float up can't hold one.
 - A cycle whose revisit is short enough is listed just when its orbits per day are between those at
-  the two ends of the search. If there's such a cycle, the request isn't refused, unless the planet
-  has no days or the numbers are too extreme.
+  the two ends of the search, and it shows any overlap that you asked for. If there's such a cycle, the
+  request isn't refused, unless the planet has no days or the numbers are too extreme.
 - Each altitude is within your range, and has the tilt that the formula gives for it. It's where the
   orbits per day fall through the cycle's, to the last float, or else it's an end of the search.
 - When the search for orbits refuses a request, its reason is true. "The bulge is too weak" is proved
@@ -157,3 +178,5 @@ Only tested:
 - Reading the options, the exit codes and all of the printing. On the six planets, every printed row
   is checked against the textbook solver and the pictures, for one satellite. A fleet's printed strip
   order is checked against a list of every satellite's crossings, and its table against examples.
+  With `--min-overlap`, the rows, their order and ranks, the count and the strip order are checked
+  against what's printed without it.
