@@ -130,37 +130,46 @@ that no fleet could give.
 
 ## What's proved, and what's tested
 The proofs are about the search and the strip order, and stop before the printing. They take the
-formulas of physics as given, and don't rule out a panic or running out of memory.
+formulas of physics as given, and don't rule out a panic or running out of memory. So they speak of the
+altitudes, tilts and strip widths that the program works out, and not of a craft in flight. On Earth,
+a low orbit really averages about 4 km above its listed altitude, which may be outside your range.
 
-Proved:
+Proved of the orbits that are listed:
 - Each cycle is in lowest terms, has a revisit no longer than you allowed, and is listed only once.
-- A fleet's tracks and revisit are the passes and the days of all its satellites' cycles together, in
-  lowest terms, so a shared track counts once. For one satellite, they're the cycle's orbits and days.
-- A round's strip order visits every track exactly once, each by the satellite that's there on that
-  day. A round later, the satellite that's there is behind that one by the number of places given.
-- The fleet that's called fewest has an orbit that's rated full and shows any overlap that you asked
-  for. No smaller one has, among all the cycles that would be listed for it. If no fleet is found, no
-  size up to your limit has one.
-- No listed orbit's Overlap figure, read as a number, is less than you asked for. Asking never drops an
-  orbit whose figure is that much, and never changes an orbit's figures. Rounding the overlap to that
-  figure, and putting it in the table, are only tested.
-- An orbit is labeled full just when its strips are rated at least as wide along the equator as their
+- No cycle is missed. One is listed just when its revisit is short enough, it shows any overlap that
+  you asked for, and its orbits per day are between those at the bottom and the top of the search.
+- The search covers your whole range, or else stops at a height where the bulge becomes too weak to
+  hold a local time.
+- Each listed altitude is within your range, and has the tilt that the formula gives for it. It's where
+  the formula gives the cycle's orbits per day, as nearly as the computer's numbers allow, or else it's
+  the bottom or the top of the search.
+- No orbit is ranked above one with more coverage, or a lower one with as much.
+
+Proved of coverage and overlap:
+- An orbit is labeled full just when its strips are at least as wide along the equator as their
   spacing. Otherwise its coverage is their share of the spacing, to a billionth. Working out that
   width and spacing is only tested.
-- The strip widths of a full orbit, one for each distinct track, add up to the whole equator, less a
-  trillionth or two for rounding, for a radius from 1e-30 to 1e30 km.
-- No orbit is ranked above one with more coverage, or a lower one with as much.
-- The search runs from your lowest altitude up to a ceiling that can hold a local time. That's your
-  highest altitude, or else the next float up can't hold one.
-- A cycle whose revisit is short enough is listed just when its orbits per day are between those at
-  the two ends of the search, and it shows any overlap that you asked for. If there's such a cycle, the
-  request isn't refused, unless the planet has no days or the numbers are too extreme.
-- Each altitude is within your range, and has the tilt that the formula gives for it. It's where the
-  orbits per day fall through the cycle's, to the last float, or else it's an end of the search.
+- A full orbit's strips, laid side by side, go all the way round the equator, to within two trillionths
+  of it. That's for a planet whose radius is from 1e-30 to 1e30 km.
+- No listed orbit's Overlap figure is less than you asked for, with -0.0 counting as 0. Asking never
+  drops an orbit whose figure is that much, and never changes an orbit's figures. Rounding the overlap
+  to that figure is only tested.
+
+Proved of fleets and the strip order:
+- A fleet's tracks and revisit are counted correctly, and a track that satellites share counts once.
+  For one satellite, they're the cycle's orbits and days.
+- A round's strip order visits every track exactly once, each by the satellite that's there on that
+  day. In the next round, each strip passes to the satellite that's the stated number of places behind.
+- The fleet that's called fewest has an orbit that's labeled full and shows any overlap that you asked
+  for. No smaller fleet's list has such an orbit. If no fleet is found, no size up to your limit has one.
+
+Proved of refusals:
+- If there's an orbit to list, your request isn't refused, unless the planet has no days or the numbers
+  are too extreme. Telling whether a planet has days, or has too extreme constants, is only tested.
 - When the search for orbits refuses a request, its reason is true. "The bulge is too weak" is proved
-  of your lowest altitude. Telling whether a planet has days, or has too extreme constants, is only
-  tested. The search for the fewest refuses just when the planet has no days, the bulge is too weak
-  or your largest fleet is too extreme. Which of those it reports is only tested.
+  only of your lowest altitude.
+- `--max-satellites` refuses to search just when the planet has no days, the bulge is too weak, or the
+  numbers are too extreme for your largest fleet. Which of those it reports is only tested.
 
 Only tested:
 - That the orbits per day and the bulge's pull only fall with height, so that nothing fits outside
