@@ -52,3 +52,51 @@ These are deliberate, and README.md or NOTES.md names them. The first two use th
 - **`--max-satellites` doesn't size a fleet for a negative overlap, as the ticket says to.** With
   `--min-overlap -1`, it asks for 107 satellites, though 103 give -0.9. With a limit of 105, it exits
   with 1, and adds "with full coverage" to the ticket's message. Someone who accepts gaps buys too many.
+
+## 2027-01-08, a second look at the same code
+One new bug. It breaks a rule in SPEC.md, but by a thin gap, and on a rare kind of orbit. The two bugs
+above are still open.
+
+### What I tried
+The last review checked strips against a model, so I checked them against flights.
+- About 2,500 flights of listed orbits on 11 bodies, from Ceres to Jupiter, three of them made up. Each
+  orbit was trimmed until it repeated, under GM and J2, and on seven bodies again with J4. I measured
+  what its pictures took in. Under GM and J2, only a planet that spins backward had overrated strips.
+- Uranus more closely, with thousands of flights, and a scan of cycles of up to 700 days and 435 cameras.
+- About 50 odd command lines, a nonblocking pipe, an output file cut short and running out of memory.
+  Each gave the right output or exit code. An option that's given twice takes its last value.
+- A cycle of up to a million days, 5 million orbits, 1,000 satellites in a narrow range, the Moon and
+  an asteroid. None took over 10 s.
+
+### Bugs
+**1. A fleet of Uranus is labeled full, and called the fewest, though it leaves gaps at the equator.**
+
+    tmp/main --min-altitude 124885 --max-altitude 124895 --max-days 27 --swath 16300 \
+      --max-satellites 100 --gm 5793939 --radius 25559 --j2 0.00334343 --rotation -17.24 --year 30688.5
+
+- *Right answer:* 94 satellites on 11/27 have gaps, so SPEC.md and rules 1 and 7 in NOTES.md rule out
+  the label. Their 1,034 tracks are 155.31 km apart. Trimmed and flown under GM and J2, a pass takes in
+  155.26 km, which leaves 50 m unseen beside every strip. My flight and `flown_width` in
+  src/flight.tests agree on that. README.md says that coverage allows for trimming, and that no strip is
+  rated wider than it's flown, to a ten-millionth.
+- *What it did:* It printed `Fewest satellites for full coverage: 94`, and listed 11/27 as
+  `+0.5  100.0% full`, from a width of 155.76 km.
+- With the same planet, `--min-altitude 125000 --max-altitude 126000 --max-days 100 --fov 4.7
+  --satellites 102 --min-overlap 0.1` lists 118/291 as `+0.1  100.0% full`. Its gaps are 230 m.
+- The cases that I found on Uranus are near 125,000 km, where the ground nearly keeps up with the
+  pass, and each needs just the right camera. The gaps were under 250 m, and up to a tenth of the
+  spacing. With a J4 of -2.9e-5, these two close. I found no such case on Earth or Mars.
+
+### For the owner to decide
+NOTES.md names these, and you've settled them in general. Here is what they cost.
+- **On Mars, which README.md gives as an example, a "full" orbit can miss a tenth of the equator.**
+  NOTES.md says that a J4 larger than Earth's could open gaps, but not that Mars has one, and README.md
+  says only that coverage may be underrated. With README.md's constants for Mars, `--min-altitude 5000
+  --max-altitude 6000 --max-days 2 --swath 250` lists 7/2 as `+147.5  100.0% full`. Flown with a J4 of
+  -1.54e-5, it has gaps of 292 km. Earth's flattest orbits held, with 1% to spare.
+- **On the Moon, that reaches ordinary low orbits.** `--min-altitude 50 --max-altitude 200 --max-days 1
+  --fov 10 --gm 4902.8 --radius 1738 --j2 2.0321e-4 --rotation 655.72 --year 365.2422` ranks 361/1
+  first, at 100 km, as `+0.4  100.0% full`. With a J4 of -9.59e-6, it has gaps of 1.5 km, or 5%.
+- **A locked planet whose periods are rounded fills the memory.** From 600 to 800 km with `--max-days 1
+  --swath 185 --top 1`, `--rotation 8765.8126` and Earth's year took 8 GB in 3 s, when I stopped it.
+  Only periods that match to the last digit are told that the planet has no days.
