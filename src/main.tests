@@ -705,6 +705,15 @@ test "an overlap that allows gaps never gets a fleet with gaps called the fewest
   })
 }
 
+test "a fleet that gives an overlap of 0 with gaps isn't said not to give it" with scenarios {
+  request = "--min-altitude 450 --max-altitude 650 --max-days 1 --swath 24.2 --min-overlap 0"
+  with_tool(() => {
+    expect run_command("{request} --satellites 106").stdout.contains(" 814/53 ")
+    expect run_command("{request} --max-satellites 106")
+      == refused(1, "no fleet of up to 106 gives that overlap with full coverage")
+  })
+}
+
 test "a gap that's shown as -0.0 meets 0, but isn't full coverage" with scenarios {
   request = "--min-altitude 699 --max-altitude 700 --max-days 16 --swath 168.58"
   with_tool(() => {
