@@ -714,6 +714,27 @@ test "a fleet that gives an overlap of 0 with gaps isn't said not to give it" wi
   })
 }
 
+// On a model of Earth that's 1,300 m across, every gap is shown as -0.0.
+test "a fleet is refused only for what no size's table has" (swath: Swath, most: SmallFleet)
+    with scenarios {
+  scale = each(1.0, 1e-4)
+  overlap = each("-500", "-0.0", "0", "1e-9", "20")
+  request = "--gm {earth.gm * scale.powi(3)} --radius {earth.radius * scale} --max-days 2"
+    + " --min-altitude {600.0 * scale} --max-altitude {800.0 * scale} --swath {F64(swath) * scale}"
+  with_tool(() => {
+    reason = run_command("{request} --min-overlap {overlap} --max-satellites {most}").stderr
+    if reason.is_empty() { return }
+    expect reason.starts_with("orbit: no fleet of up to {most} gives that overlap")
+    for size in 1..=most {
+      for row in table_cells(run_command("{request} --satellites {size}").stdout) {
+        if number(overlap_cell(row)) >= number(overlap) {
+          expect reason.ends_with(" with full coverage\n") and row.has("gaps")
+        }
+      }
+    }
+  })
+}
+
 test "a gap that's shown as -0.0 meets 0, but isn't full coverage" with scenarios {
   request = "--min-altitude 699 --max-altitude 700 --max-days 16 --swath 168.58"
   with_tool(() => {
