@@ -1,11 +1,7 @@
 # Notes
 
 ## Open questions
-- **Should `--max-satellites` accept gaps if `--min-overlap` allows them?** It doesn't. The ticket sizes
-  the fleet for the overlap, but calls it the fewest for full coverage, and rule 7 outranks it. So an
-  overlap of 0 or less gets the same size as none. The alternative needs a new first line and rule 7.
-- **Does an orbit shown as -0.0 meet `--min-overlap 0`?** It does, since the figures are compared as
-  numbers. Its gap is under 50 m, and it's still labeled gaps. The alternative is to put -0.0 below 0.
+None.
 
 ## Rules that must always hold
 1. An orbit that leaves gaps at the equator is never labeled full coverage. Nor is a fleet whose
@@ -22,6 +18,7 @@
    my request, which includes any `--min-overlap`.
 8. No listed orbit shows less overlap than I asked for.
 9. Asking for an overlap never drops an orbit that shows that much, and never changes an orbit's figures.
+10. Every refusal gives a true reason.
 
 ## Other rules
 - Coverage ranks first, and counts up to 100%, so overlap earns nothing. The lower orbit then wins.
@@ -54,8 +51,8 @@
 - `--max-satellites` passes over a size that no cycle fits, even if that's every size. Any other
   refusal is the same as without it. `--top` and `--cycle` never affect the size chosen.
 - With `--min-overlap`, it also passes over a size that has no full orbit left. If no size will do, it
-  reports `no fleet of up to N gives that overlap`. For a negative overlap it adds `with full coverage`,
-  since a fleet with gaps may well give that overlap.
+  reports `no fleet of up to N gives that overlap`. For an overlap of 0 or less it adds `with full
+  coverage`, since a fleet with gaps may well give that overlap, and is never accepted.
 - The largest fleet decides whether `--max-satellites` is too extreme, before any size is tried.
 - `--satellites` and `--max-satellites` together exit with 2, even if one of them is 1.
 - J2 has to be above 0 and at most 0.05. Not far beyond that, the model can give one cycle two altitudes.

@@ -101,10 +101,10 @@ fn plan(options: Options, request: Request) -> Text {
   sections.join("\n")
 }
 
-// A fleet may well give a negative overlap, and be passed over for its gaps.
+// A fleet may well give an overlap of 0 or less, and be passed over for its gaps.
 fn fleet_goal(options: Options) -> Str {
   least = options.min_overlap else return "full coverage"
-  if least < 0.0 { "that overlap with full coverage" } else { "that overlap" }
+  if least <= 0.0 { "that overlap with full coverage" } else { "that overlap" }
 }
 
 fn report_error(exit_code: u8, message: Str) -> u8 {

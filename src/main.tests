@@ -621,7 +621,7 @@ test "no fleet is offered if none gives the overlap with full coverage" with sce
 
     // No cycle fits the first, and only one with gaps fits the second.
     expect run_command("{request} --max-days 2 --max-satellites 1 --min-overlap 0")
-      == refused(1, "no fleet of up to 1 gives that overlap")
+      == refused(1, "no fleet of up to 1 gives that overlap with full coverage")
     expect run_command("{request} --max-days 3 --max-satellites 1 --min-overlap -1000")
       == refused(1, "no fleet of up to 1 gives that overlap with full coverage")
   })
@@ -741,7 +741,7 @@ test "a gap that's shown as -0.0 meets 0, but isn't full coverage" with scenario
     expect run_command("{request} --min-overlap 0") == run_command(request)
     expect run_command("{request} --min-overlap 0.001") == refused(1, "no orbit gives that overlap")
     expect run_command("{request} --min-overlap 0 --max-satellites 1")
-      == refused(1, "no fleet of up to 1 gives that overlap")
+      == refused(1, "no fleet of up to 1 gives that overlap with full coverage")
   })
 }
 
