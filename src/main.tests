@@ -138,6 +138,29 @@ test "a nearly flat orbit isn't labeled full on the strength of its listed tilt"
   })
 }
 
+const uranus = "--gm 5793939 --radius 25559 --j2 0.00334343 --rotation -17.24 --year 30688.5"
+
+// In flight, a pass of 11/27 takes in 155.26 km. The tracks of 94 satellites are 155.31 km apart.
+test "a fleet isn't called full if the ground keeps up with its passes and leaves gaps"
+    with scenarios {
+  request = "{uranus} --min-altitude 124885 --max-altitude 124895 --max-days 27 --swath 16300"
+  with_tool(() => {
+    expect run_command("{request} --max-satellites 94")
+      == refused(1, "no fleet of up to 94 gives full coverage")
+    expect run_command("{request} --max-satellites 100").stdout
+      .starts_with("Fewest satellites for full coverage: 95\n")
+  })
+}
+
+// In flight, 102 satellites on 118/291 leave gaps of 230 m.
+test "such a fleet isn't said to have an overlap" with scenarios {
+  request = "{uranus} --min-altitude 125000 --max-altitude 126000 --max-days 100 --fov 4.7"
+  with_tool(() => {
+    expect run_command("{request} --satellites 102 --min-overlap 0.1 --cycle 118/291")
+      == refused(1, "118/291 isn't among the orbits found")
+  })
+}
+
 test "another planet's constants are used" with scenarios {
   mars = "--gm 42828.37 --radius 3396.19 --j2 0.00195545 --rotation 24.622962 --year 686.9726"
   with_tool(() => {
