@@ -2,13 +2,14 @@
 // formulas that designed them, and looks at where and when they really cross the equator.
 import math { pi, tau }
 import sim
+import ./cameras { Camera }
 import ./cycles { Count, Cycle }
 import ./design { Orbit, Request }
 import ./fleets { Fleet }
 import ./pictures { Percent }
 import ./planets { Planet }
 import ./strips
-import ./worlds { World }
+import ./worlds { Planted, World }
 
 type Vector = [F64; 3]
 data State { position: Vector, velocity: Vector }
@@ -235,27 +236,40 @@ fn sighting(request: Request, state: State) -> F64? {
   if pictures.is_seen(request, length(state.position), apart) { direction } else { none }
 }
 
+// How many km from the crossing the place is that's in the picture, so long after it.
+fn distance_along(request: Request, state: State, seconds: F64) -> F64 {
+  planet = request.planet
+  direction = sighting(request, state) else return 0.0
+  planet.radius * (direction - tau * seconds / (planet.rotation_hours * 3600.0)).abs()
+}
+
 // How many km of the equator a pass of the trimmed orbit takes in.
 fn flown_width(request: Request, orbit: Orbit) -> F64 {
   planet = request.planet
   quarter = Quarter.of(planet, orbit.cycle)
-  var state = quarter.trimmed_launch(orbit), seconds = 0.0, farthest = 0.0
+  start = quarter.trimmed_launch(orbit)
 
   // The steps shorten to close in on the moment when the equator is last seen.
-  var wait = quarter.step_seconds() / 4.0
+  var state = start, seconds = 0.0, wait = quarter.step_seconds() / 4.0
   while wait > 1e-9 {
     next = step(planet, state, wait)
-    if seconds + wait < quarter.seconds and sighting(request, next) is some(direction) {
+    if seconds + wait < quarter.seconds and sighting(request, next) is not none {
       state = next
       seconds += wait
-      longitude = direction - tau * seconds / (planet.rotation_hours * 3600.0)
-      farthest = max(farthest, longitude.abs())
     } else {
       wait /= 2.0
     }
   }
 
-  2.0 * planet.radius * farthest
+  // A pass that doubles back is farthest along before then, however short it is.
+  var farthest = distance_along(request, state, seconds)
+  state = start
+  for at in 1..1000 {
+    state = step(planet, state, seconds / 1000.0)
+    farthest = max(farthest, distance_along(request, state, seconds * F64(at) / 1000.0))
+  }
+
+  2.0 * farthest
 }
 
 // Lists a world's orbits at all altitudes. The sluggard has a hundred that repeat in a day.
@@ -289,5 +303,43 @@ test "no orbit's strips are rated wider than they are in flight" (
   listed = design.ranked_orbits(request).sorted_by(orbit => -orbit.tilt)
   for at in [0, 1, 2, Sim.below(listed.size)] {
     expect 0.5 < listed[at].strip_width / flown_width(request, listed[at]) < 1.0 + 1e-7
+  }
+}
+
+type Halvings = Int where 0 <= it <= 4
+type Sixths = Int where 1 <= it <= 5
+
+// A planet of about Earth's size, with an orbit at a ninth of its radius.
+fn made_up(bulge_halvings: Halvings) -> Planted {
+  Planted {
+    gm_exponent: 5,
+    radius_exponent: 3,
+    height_exponent: -1,
+    bulge_halvings,
+    lean: 500,
+    orbits: 1,
+    days: 1,
+    is_backward: false,
+  }
+}
+
+fn expect_not_overrated(planted: Planted, camera: Camera) {
+  request = planted.request(camera)
+  orbit = design.ranked_orbits(request).first_where(found => found.cycle == planted.cycle())
+    else panic("it was missed")
+  expect orbit.strip_width <= flown_width(request, orbit) * (1.0 + 1e-7)
+}
+
+// The ground keeps up when the tilt's cosine is about as large as the orbits in a day. The width is
+// then the small difference of two large motions, so any error in either is magnified.
+test "no strip is rated wider than it's flown, however nearly the ground keeps up with the pass" (
+  halvings: Halvings,
+  orbits: Sixths,
+  width: Percent,
+) {
+  for off in [-4, -2, -1, 0, 1, 2, 3, 4, 6, 8, 12, 16, 24, 32, 48, 64, 96, 128] {
+    lean = 1000 * orbits / 6 + off
+    planted = Planted { ..made_up(halvings), lean, orbits, days: 6, is_backward: true }
+    expect_not_overrated(planted, :swath(20.0 * F64(width)))
   }
 }
