@@ -4,8 +4,9 @@
 None.
 
 ## Rules that must always hold
-1. An orbit that leaves gaps at the equator is never labeled full coverage. Nor is a fleet whose
-   satellites together leave one. A shared track counts once.
+1. An orbit that leaves gaps at the equator, when it's trimmed and flown under my GM and J2, is never
+   labeled full coverage, whichever way the planet spins. Nor is a fleet whose satellites together leave
+   one. A shared track counts once. A strip may be underrated, but never overrated.
 2. Each cycle is a whole number of orbits and of days, in lowest terms, and is listed only once.
 3. A round's strip order visits each of the fleet's tracks exactly once, by the satellite that's really
    there on that day. A lone satellite's round is its cycle.
@@ -34,9 +35,10 @@ None.
   the horizon, whatever width is given.
 - A pass is rated at the least height that the craft has while the equator is in its pictures. An
   orbit so low that this is underground is still listed, and covers nothing.
-- A pass is rated at its listed tilt or the steepest that it may really need, whichever covers less.
-  The steepest divides the tilt's cosine c by 1 + 7.5 J2 (c × planet's radius / orbit's radius)².
-  That leaves room for a J4 like Earth's, but a larger one could open gaps on a nearly flat orbit.
+- A pass is rated at the steepest tilt that it may really need. That divides the listed tilt's cosine c
+  by 1 + 7.5 B c², where B is J2 × (planet's radius / orbit's radius)².
+- If the planet spins backward, a pass is credited only with what it takes in whether the ground turns
+  1 − 4.5 B² times as fast as it should, or 1 + 7.5 B c² + 4.5 B² times. That allows for a flatter tilt.
 - Coverage is compared in billionths of the equator, so orbits that differ by less may rank as a tie.
 - Both ends of the altitude range count. Any part of it that's too high to hold a local time is left out.
 - `--top` shortens only the table. The count and `--cycle` still go by all the orbits found, and a

@@ -37,6 +37,11 @@ pub fn last_latitude(reach: F64, tilt: F64) -> F64 {
 // own width, and the ground moves between the moments when its two edges cross. `ground_turn` is
 // how many turns the planet makes eastward under the orbit's plane in one orbit.
 pub fn equator_span(reach: F64, tilt: F64, ground_turn: F64) -> F64 {
+  sure_span(reach, tilt, (ground_turn, ground_turn))
+}
+
+// The longitude that a pass takes in at least, if the ground's turn is anywhere between these two.
+pub fn sure_span(reach: F64, tilt: F64, ground_turns: (F64, F64)) -> F64 {
   // `aside` is an edge's longitude from the crossing as it meets the equator, and `along` is how
   // far round the orbit that happens. If the orbit is so flat that the equator never leaves the
   // picture, only the half in daylight counts.
@@ -47,8 +52,16 @@ pub fn equator_span(reach: F64, tilt: F64, ground_turn: F64) -> F64 {
     (sine.asin(), (sine * tilt.cos()).atan2((1.0 - sine * sine).sqrt()))
   }
 
-  at_edge = (aside - ground_turn * along).abs()
-  2.0 * max(at_edge, doubled_back(aside, tilt.cos(), ground_turn))
+  // The pictures may get ahead of the crossing and then fall behind it. One of those distances
+  // grows with the ground's turn as the other shrinks, so the span may be least between the two
+  // turns. Each distance is least at one of them.
+  (one, other) = ground_turns
+  ahead = min(
+    max(aside - one * along, doubled_back(aside, tilt.cos(), one)),
+    max(aside - other * along, doubled_back(aside, tilt.cos(), other)),
+  )
+  behind = min(one * along, other * along) - aside
+  2.0 * max(ahead, behind)
 }
 
 // The place where the line of pixels meets the equator slows down as the pass goes on. If the

@@ -69,3 +69,17 @@ type Halvings = Int where 0 <= it <= 1000
 test "rounding never takes a reach below 0" (degrees: FieldOfView, halvings: Halvings) {
   expect Camera.field_of_view(degrees).reach(radius, radius.ldexp(-halvings)) >= 0.0
 }
+
+type Hundredths = Int where 1 <= it <= 300
+
+test "the sure span is no more than that of any turn between the two" (
+  one: Hundredths,
+  other: Hundredths,
+) {
+  reach = each(1.0, 20.0, 60.0).to_radians()
+  tilt = each(114.0, 150.0).to_radians()
+  sure = sure_span(reach, tilt, (-F64(one) / 100.0, -F64(other) / 100.0))
+  for turn in min(one, other)..=max(one, other) {
+    expect sure <= equator_span(reach, tilt, -F64(turn) / 100.0)
+  }
+}

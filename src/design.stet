@@ -277,13 +277,8 @@ fn solve(request: Request, ceiling: F64, cycle: Cycle) -> Orbit {
   altitude = planet.altitude_for(cycle.orbits_per_day(), request.lowest, ceiling)
   tilt = planet.tilt(altitude)
   reach = least_reach(request, altitude, tilt)
-  ground_turn = (if planet.tracks_move_west() { 1.0 } else { -1.0 }) / cycle.orbits_per_day()
-
-  // The strips have to meet at either end of the tilts that the orbit may turn out to need.
-  span = min(
-    cameras.equator_span(reach, tilt, ground_turn),
-    cameras.equator_span(reach, planet.steepest_tilt(altitude), ground_turn),
-  )
+  ground_turns = planet.ground_turns(altitude, cycle.orbits_per_day())
+  span = cameras.sure_span(reach, planet.steepest_tilt(altitude), ground_turns)
   half_width = planet.radius * span / 2.0
   tracks = Fleet.of(cycle, request.satellites).tracks
   spacing = planet.radius * tau / F64(tracks)

@@ -209,8 +209,9 @@ fn Quarter.miss(self, aim: Vector) -> Vector {
 fn Quarter.trimmed_launch(self, orbit: Orbit) -> State {
   start = launch(@planet, orbit)
   var aim = [start.position[0], length(start.velocity), orbit.tilt.cos()]
-  for _ in 0..6 {
+  for _ in 0..20 {
     miss = @miss(aim)
+    if length(miss) < 1e-9 { break }
     slopes = List.filled_by(3, part => {
       var nudged = copy aim
       nudged[part] *= 1.0 - 1e-7

@@ -304,7 +304,7 @@ test "a satellite with no pass on a day has no line" with scenarios {
           orbits/days     days                km     deg       km       km        km               relative
        1          5/6        3       5  67789.11  94.283  49960.0  32118.4  +11230.4  100.0% full     1.356
        2          2/3        3       4  82769.54  97.223  68122.3  40148.0   -2348.7   94.1% gaps     1.655
-       3          3/4        2       3  74585.20  95.480  67106.3  53530.6   -8566.4   83.9% gaps     1.492
+       3          3/4        2       3  74585.20  95.480  67106.3  53530.6   -8566.5   83.9% gaps     1.492
        4          1/1        1       2  57099.38  92.797  37342.4  80296.0  -45136.7   43.7% gaps     1.142
 
     Strip order for 5/6: 5 strips in 3 days, numbered eastward along the equator

@@ -62,25 +62,37 @@ pub fn at_least_height(request: Request, orbit: Circle) -> Circle {
   Circle { ..orbit, altitude: max(middle + ripple * (2.0 * last).cos(), 0.0) }
 }
 
-// What each satellite's daylight passes take in of the equator, in one cycle of its own.
-fn stretches(request: Request, orbit: Circle) -> List<Stretch> {
-  // The orbit's plane follows the Sun, and this is how the ground turns under it in one orbit.
+// The orbit's plane follows the Sun, and this is how the ground turns under it in one orbit.
+fn turns_per_orbit(request: Request, cycle: Cycle) -> F64 {
   turns_per_hour = 1.0 / request.planet.rotation_hours - 1.0 / (request.planet.year_days * 24.0)
-  turns = turns_per_hour.sign() * F64(orbit.cycle.days) / F64(orbit.cycle.orbits)
+  turns_per_hour.sign() * F64(cycle.days) / F64(cycle.orbits)
+}
+
+// What the pictures take in from the crossing onward, if the ground turns `haste` times as fast as
+// it should. Those before the crossing mirror them.
+fn half_pass(request: Request, orbit: Circle, haste: F64) -> Stretch {
+  turns = turns_per_orbit(request, orbit.cycle) * haste
   last = last_sighting(request, orbit)
   var west = 0.0, east = 0.0
-  for step in -1000..=1000 {
+  for step in 0..=1000 {
     along = last * (F64(step) / 1000.0)
     direction = sighting(request, orbit, along) else panic("the equator left the picture")
     west = min(west, direction - turns * along)
     east = max(east, direction - turns * along)
   }
 
+  Stretch { west, east }
+}
+
+// What each satellite's daylight passes take in of the equator, in one cycle of its own, if each
+// stretches so far on both sides of its crossing.
+fn stretches(request: Request, orbit: Circle, side: F64) -> List<Stretch> {
+  turns = turns_per_orbit(request, orbit.cycle)
   List.filled_by(orbit.cycle.orbits * request.satellites, index => {
     number = index % orbit.cycle.orbits
     behind = F64(index / orbit.cycle.orbits) / F64(request.satellites)
     crossing = (-tau * turns * (F64(number) + behind)).floor_mod(tau)
-    Stretch { west: crossing + west, east: crossing + east }
+    Stretch { west: crossing - side, east: crossing + side }
   })
 }
 
@@ -103,14 +115,19 @@ fn share_left_out(laid: [Stretch]) -> F64 {
   (left_out + max(tau - reached, 0.0)) / tau
 }
 
-// At the orbit's own tilt or the steepest that it may need, whichever covers less.
+// At the steepest tilt that the orbit may need. If the planet spins backward, it counts only what's
+// seen both with a slower ground and with a faster one.
 pub fn share_covered(request: Request, orbit: Circle) -> F64 {
   bulge = request.planet.j2 / (1.0 + orbit.altitude / request.planet.radius).powi(2)
   cosine = orbit.tilt.cos()
-  listed = at_least_height(request, orbit)
-  steepest = Circle { ..listed, tilt: (cosine / (1.0 + 7.5 * bulge * cosine * cosine)).acos() }
-  1.0
-    - max(share_left_out(stretches(request, listed)), share_left_out(stretches(request, steepest)))
+  allowance = 7.5 * bulge * cosine * cosine
+  slip = 4.5 * bulge * bulge
+  steepest = Circle { ..at_least_height(request, orbit), tilt: (cosine / (1.0 + allowance)).acos() }
+  is_backward = request.planet.rotation_hours < 0.0
+  slow = half_pass(request, steepest, if is_backward { 1.0 - slip } else { 1.0 })
+  fast = if is_backward { half_pass(request, steepest, 1.0 + allowance + slip) } else { slow }
+  side = max(-max(slow.west, fast.west), min(slow.east, fast.east))
+  1.0 - share_left_out(stretches(request, orbit, side))
 }
 
 test "stretches are joined across longitude 0, and overlap counts once" {

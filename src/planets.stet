@@ -81,13 +81,34 @@ fn Planet.tilt_cosine(self, altitude: F64) -> F64 { -@sun_rate() / @fastest_drif
 pub fn Planet.tilt(self, altitude: F64) -> F64 { @tilt_cosine(altitude).acos() }
 
 // The nearest to polar that the orbit may have to be, to really hold its local time. The terms in
-// J2 squared, which `tilt` leaves out, can speed the plane's drift by half of `allowance`. The rest
-// is for the planet's finer shape, which does about as much on Earth. That moves a nearly flat
+// J2 squared, which `tilt` leaves out, can speed the plane's drift by half of the allowance. The
+// rest is for the planet's finer shape, which does about as much on Earth. That moves a nearly flat
 // orbit by degrees, and a steep one by next to nothing.
 pub fn Planet.steepest_tilt(self, altitude: F64) -> F64 {
+  (@tilt_cosine(altitude) / (1.0 + @tilt_allowance(altitude))).acos()
+}
+
+fn Planet.tilt_allowance(self, altitude: F64) -> F64 {
   cosine = @tilt_cosine(altitude)
-  allowance = 5.0 * @bulge_effect(altitude) * cosine * cosine
-  (cosine / (1.0 + allowance)).acos()
+  5.0 * @bulge_effect(altitude) * cosine * cosine
+}
+
+// How many turns the ground makes eastward under the orbit's plane, in one orbit at this pace.
+pub fn Planet.ground_turn(self, pace: F64) -> F64 {
+  (if @tracks_move_west() { 1.0 } else { -1.0 }) / pace
+}
+
+// The least and the most that the ground's turn may count for in a pass at the steepest tilt.
+//
+// If the planet spins backward, its ground follows the pass and may cancel nearly all of its width.
+// A flatter pass lasts longer, by up to the tilt's allowance, which is as if the ground turned
+// faster. The terms in J2 squared change its length too, by up to 1.6 times the bulge's effect
+// squared. On any other planet, a longer pass only takes in more.
+pub fn Planet.ground_turns(self, altitude: F64, pace: F64) -> (F64, F64) {
+  turn = @ground_turn(pace)
+  if @rotation_hours > 0.0 { return (turn, turn) }
+  slip = 2.0 * @bulge_effect(altitude).powi(2)
+  (turn * (1.0 - slip), turn * (1.0 + @tilt_allowance(altitude) + slip))
 }
 
 // How far the craft is outside the equator's radius as it passes this latitude, or 0 if it's
