@@ -3,6 +3,7 @@
 import math { pi, tau }
 import sim
 import ./cameras { Camera }
+import ./coverage
 import ./cycles { Count, Cycle }
 import ./design { Orbit, Request }
 import ./fleets { Fleet }
@@ -343,4 +344,18 @@ test "no strip is rated wider than it's flown, however nearly the ground keeps u
     planted = Planted { ..made_up(halvings), lean, orbits, days: 6, is_backward: true }
     expect_not_overrated(planted, :swath(20.0 * F64(width)))
   }
+}
+
+test "a low, flat orbit that flies lower than first order says isn't labeled full" {
+  request = Request {
+    planet: Planet { ..World.earth.planet(), j2: 0.05, rotation_hours: 10.0, year_days: 1.25 },
+    lowest: 500.0,
+    highest: 900.0,
+    camera: :field_of_view(123.5),
+    max_days: 2,
+  }
+
+  [orbit] = design.ranked_orbits(request) else panic("only 21/2 fits")
+  expect flown_width(request, orbit) < orbit.spacing
+  expect coverage.label(orbit.coverage) == "gaps"
 }
