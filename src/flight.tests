@@ -208,8 +208,11 @@ fn Quarter.miss(self, aim: Vector) -> Vector {
 
 // Corrects the listed orbit by Newton's method until it doesn't miss, as its operators would.
 fn Quarter.trimmed_launch(self, orbit: Orbit) -> State {
-  start = launch(@planet, orbit)
-  var aim = [start.position[0], length(start.velocity), orbit.tilt.cos()]
+  // The first guess is a little steeper, since the flattest orbits can't be launched as listed.
+  bulge = @planet.j2 / (1.0 + orbit.altitude / @planet.radius).powi(2)
+  cosine = orbit.tilt.cos() / (1.0 + 4.0 * bulge * orbit.tilt.cos().powi(2))
+  start = launch(@planet, Orbit { ..orbit, tilt: cosine.acos() })
+  var aim = [start.position[0], length(start.velocity), cosine]
   for _ in 0..20 {
     miss = @miss(aim)
     if length(miss) < 1e-9 { break }
@@ -329,7 +332,9 @@ fn expect_not_overrated(planted: Planted, camera: Camera) {
   request = planted.request(camera)
   orbit = design.ranked_orbits(request).first_where(found => found.cycle == planted.cycle())
     else panic("it was missed")
-  expect orbit.strip_width <= flown_width(request, orbit) * (1.0 + 1e-7)
+
+  // From underground, rounding leaves a camera's angle a few nanometers.
+  expect orbit.strip_width <= max(flown_width(request, orbit) * (1.0 + 1e-7), 1e-9)
 }
 
 // The ground keeps up when the tilt's cosine is about as large as the orbits in a day. The width is
@@ -358,4 +363,22 @@ test "a low, flat orbit that flies lower than first order says isn't labeled ful
   [orbit] = design.ranked_orbits(request) else panic("only 21/2 fits")
   expect flown_width(request, orbit) < orbit.spacing
   expect coverage.label(orbit.coverage) == "gaps"
+}
+
+type HeightExponent = Int where -2 <= it <= 0
+type FewOrbits = Int where 1 <= it <= 12
+
+test "no made-up planet's strips are rated wider than they're flown" (
+  halvings: Halvings,
+  height_exponent: HeightExponent,
+  orbits: FewOrbits,
+  is_backward: Bool,
+  width: Percent,
+  is_angle: Bool,
+) {
+  widest = if is_angle { 180.0 } else { made_up(halvings).planet().radius * pi }
+  for lean in [10, 200, 400, 500, 600, 700, 800, 900, 970, 999] {
+    planted = Planted { ..made_up(halvings), height_exponent, lean, orbits, days: 3, is_backward }
+    expect_not_overrated(planted, pictures.camera_of(widest * F64(width) / 100.0, is_angle))
+  }
 }
