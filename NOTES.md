@@ -39,6 +39,9 @@ None.
   by 1 + 7.5 B c², where B is J2 × (planet's radius / orbit's radius)².
 - If the planet spins backward, a pass is credited only with what it takes in whether the ground turns
   1 − 4.5 B² times as fast as it should, or 1 + 7.5 B c² + 4.5 B² times. That allows for a flatter tilt.
+- A pass is rated again from lower down, by B² (6c² − 1) of the orbit's radius if that's above 0, with
+  only 0.5 + 12 B of the 7.5 B c², and at most all of it. The narrower rating counts, which is this one
+  only on a flat orbit that's very low, or whose camera all but sees the horizon. Swath ignores it.
 - Coverage is compared in billionths of the equator, so orbits that differ by less may rank as a tie.
 - Both ends of the altitude range count. Any part of it that's too high to hold a local time is left out.
 - `--top` shortens only the table. The count and `--cycle` still go by all the orbits found, and a

@@ -276,9 +276,16 @@ fn solve(request: Request, ceiling: F64, cycle: Cycle) -> Orbit {
   planet = request.planet
   altitude = planet.altitude_for(cycle.orbits_per_day(), request.lowest, ceiling)
   tilt = planet.tilt(altitude)
-  reach = least_reach(request, altitude, tilt)
-  ground_turns = planet.ground_turns(altitude, cycle.orbits_per_day())
-  span = cameras.sure_span(reach, planet.steepest_tilt(altitude), ground_turns)
+  height = least_height(request, altitude, tilt)
+  reach = request.camera.reach(planet.radius, height)
+  sunken_reach = request.camera.reach(planet.radius, max(height - planet.sag(altitude), 0.0))
+
+  // The room that's left for the planet's finer shape makes up for the sag, on all but the lowest
+  // of flat orbits. So the two aren't added.
+  span = min(
+    sure_span(planet, cycle, altitude, reach, planet.tilt_allowance(altitude)),
+    sure_span(planet, cycle, altitude, sunken_reach, planet.j2_allowance(altitude)),
+  )
   half_width = planet.radius * span / 2.0
   tracks = Fleet.of(cycle, request.satellites).tracks
   spacing = planet.radius * tau / F64(tracks)
@@ -296,11 +303,16 @@ fn solve(request: Request, ceiling: F64, cycle: Cycle) -> Orbit {
 }
 
 // The craft sinks as it leaves the equator, so its last picture of that is the narrowest.
-fn least_reach(request: Request, altitude: F64, tilt: F64) -> F64 {
+fn least_height(request: Request, altitude: F64, tilt: F64) -> F64 {
   planet = request.planet
   at_crossing = request.camera.reach(planet.radius, planet.height(altitude, 0.0))
-  latitude = cameras.last_latitude(at_crossing, tilt)
-  request.camera.reach(planet.radius, planet.height(altitude, latitude))
+  planet.height(altitude, cameras.last_latitude(at_crossing, tilt))
+}
+
+// The longitude that a pass takes in, whatever tilt the orbit needs within the allowance.
+fn sure_span(planet: Planet, cycle: Cycle, altitude: F64, reach: F64, allowance: F64) -> F64 {
+  ground_turns = planet.ground_turns(altitude, cycle.orbits_per_day(), allowance)
+  cameras.sure_span(reach, planet.steepest_tilt(altitude, allowance), ground_turns)
 }
 
 proof fn tracks_go_round(radius: F64, tracks: fleets.Tracks, width: F64) {

@@ -115,18 +115,31 @@ fn share_left_out(laid: [Stretch]) -> F64 {
   (left_out + max(tau - reached, 0.0)) / tau
 }
 
-// At the steepest tilt that the orbit may need. If the planet spins backward, it counts only what's
-// seen both with a slower ground and with a faster one.
-pub fn share_covered(request: Request, orbit: Circle) -> F64 {
-  bulge = request.planet.j2 / (1.0 + orbit.altitude / request.planet.radius).powi(2)
-  cosine = orbit.tilt.cos()
-  allowance = 7.5 * bulge * cosine * cosine
-  slip = 4.5 * bulge * bulge
-  steepest = Circle { ..at_least_height(request, orbit), tilt: (cosine / (1.0 + allowance)).acos() }
+// How far the pictures stretch on each side, at the steepest tilt within the allowance. If the
+// planet spins backward, it counts only what's seen both with a slower ground and a faster one.
+fn sure_side(request: Request, orbit: Circle, allowance: F64, slip: F64) -> F64 {
+  if orbit.altitude <= 0.0 { return 0.0 }
+  steepest = Circle { ..orbit, tilt: (orbit.tilt.cos() / (1.0 + allowance)).acos() }
   is_backward = request.planet.rotation_hours < 0.0
   slow = half_pass(request, steepest, if is_backward { 1.0 - slip } else { 1.0 })
   fast = if is_backward { half_pass(request, steepest, 1.0 + allowance + slip) } else { slow }
-  side = max(-max(slow.west, fast.west), min(slow.east, fast.east))
+  max(-max(slow.west, fast.west), min(slow.east, fast.east))
+}
+
+// With the tilt's whole allowance, or with part of it and the sag, whichever covers less.
+pub fn share_covered(request: Request, orbit: Circle) -> F64 {
+  distance = request.planet.radius + orbit.altitude
+  bulge = request.planet.j2 * (request.planet.radius / distance).powi(2)
+  square = orbit.tilt.cos().powi(2)
+  allowance = 7.5 * bulge * square
+  slip = 4.5 * bulge * bulge
+  least = at_least_height(request, orbit)
+  sag = bulge * bulge * distance * max(6.0 * square - 1.0, 0.0)
+  sunken = Circle { ..least, altitude: least.altitude - sag }
+  side = min(
+    sure_side(request, least, allowance, slip),
+    sure_side(request, sunken, allowance * min(0.5 + 12.0 * bulge, 1.0), slip),
+  )
   1.0 - share_left_out(stretches(request, orbit, side))
 }
 

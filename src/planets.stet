@@ -80,17 +80,23 @@ fn Planet.tilt_cosine(self, altitude: F64) -> F64 { -@sun_rate() / @fastest_drif
 // The inclination that holds the local time, at an altitude that can follow the Sun.
 pub fn Planet.tilt(self, altitude: F64) -> F64 { @tilt_cosine(altitude).acos() }
 
-// The nearest to polar that the orbit may have to be, to really hold its local time. The terms in
-// J2 squared, which `tilt` leaves out, can speed the plane's drift by half of the allowance. The
-// rest is for the planet's finer shape, which does about as much on Earth. That moves a nearly flat
-// orbit by degrees, and a steep one by next to nothing.
-pub fn Planet.steepest_tilt(self, altitude: F64) -> F64 {
-  (@tilt_cosine(altitude) / (1.0 + @tilt_allowance(altitude))).acos()
-}
-
-fn Planet.tilt_allowance(self, altitude: F64) -> F64 {
+// To really hold its local time, the orbit may have to be nearer to polar, as if its plane drifted
+// faster by up to this share. Part of that is `j2_allowance`. The rest is for the planet's finer
+// shape, which does about as much on Earth. That moves a nearly flat orbit by degrees, and a steep
+// one by next to nothing.
+pub fn Planet.tilt_allowance(self, altitude: F64) -> F64 {
   cosine = @tilt_cosine(altitude)
   5.0 * @bulge_effect(altitude) * cosine * cosine
+}
+
+// The part that's for the higher terms in J2, which `tilt` leaves out. Those in J2 squared take
+// half, and the largest bulges need nearly all of it.
+pub fn Planet.j2_allowance(self, altitude: F64) -> F64 {
+  @tilt_allowance(altitude) * min(0.5 + 8.0 * @bulge_effect(altitude), 1.0)
+}
+
+pub fn Planet.steepest_tilt(self, altitude: F64, allowance: F64) -> F64 {
+  (@tilt_cosine(altitude) / (1.0 + allowance)).acos()
 }
 
 // How many turns the ground makes eastward under the orbit's plane, in one orbit at this pace.
@@ -104,11 +110,11 @@ pub fn Planet.ground_turn(self, pace: F64) -> F64 {
 // A flatter pass lasts longer, by up to the tilt's allowance, which is as if the ground turned
 // faster. The terms in J2 squared change its length too, by up to 1.6 times the bulge's effect
 // squared. On any other planet, a longer pass only takes in more.
-pub fn Planet.ground_turns(self, altitude: F64, pace: F64) -> (F64, F64) {
+pub fn Planet.ground_turns(self, altitude: F64, pace: F64, allowance: F64) -> (F64, F64) {
   turn = @ground_turn(pace)
   if @rotation_hours > 0.0 { return (turn, turn) }
   slip = 2.0 * @bulge_effect(altitude).powi(2)
-  (turn * (1.0 - slip), turn * (1.0 + @tilt_allowance(altitude) + slip))
+  (turn * (1.0 - slip), turn * (1.0 + allowance + slip))
 }
 
 // How far the craft is outside the equator's radius as it passes this latitude, or 0 if it's
@@ -117,6 +123,13 @@ pub fn Planet.height(self, altitude: F64, latitude: F64) -> F64 {
   swing = @j2 * @radius * (@radius / (@radius + altitude))
   lift = 1.0 - 2.5 * @tilt_cosine(altitude).powi(2) - 0.5 * latitude.sin().powi(2)
   max(altitude + swing * lift, 0.0)
+}
+
+// How far below that height the higher terms in J2 may take the craft. They only lift a steep
+// orbit.
+pub fn Planet.sag(self, altitude: F64) -> F64 {
+  size = @j2 * @j2 * @radius * (@radius / (@radius + altitude)).powi(3)
+  size * max(6.0 * @tilt_cosine(altitude).powi(2) - 1.0, 0.0)
 }
 
 // The orbits in a day at that tilt, from one northward crossing to the next. It falls with height.
