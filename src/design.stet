@@ -1,5 +1,6 @@
 // Turns an analyst's request into the ranked list of the orbits that meet it.
 import math { tau }
+import ./bands { Band }
 import ./cameras { Camera }
 import ./coverage { Coverage }
 import ./cycles { Count, Cycle, Paces, Satellites }
@@ -97,7 +98,8 @@ pub fn ranked_orbits(request: Request) -> List<Orbit> {
   }
 
   ceiling = ceiling_to_search(request)
-  var orbits = candidates(request, ceiling).map(cycle => solve(request, ceiling, cycle))
+  bounds = bands.of(request.planet, request.camera, request.lowest, ceiling)
+  var orbits = candidates(request, ceiling).map(cycle => solve(request, ceiling, bounds, cycle))
   prove every orbit in orbits { identical(orbit, plain_orbit(request, ceiling, orbit.cycle)) }
   prove every cycle: Cycle {
     is_in_range(request, ceiling, cycle) == any orbit in orbits { orbit.cycle == cycle }
@@ -116,7 +118,8 @@ pub fn ranked_orbits(request: Request) -> List<Orbit> {
 }
 
 // Finds the smallest fleet, up to the request's own, that has full coverage on some orbit that
-// would be listed. Every size is tried, since a larger fleet may share more tracks and cover less.
+// would be listed. It goes through every size, since a larger fleet may share more tracks and
+// cover less.
 pub fn fewest_satellites(request: Request) -> Satellites? {
   spec top = request.planet.ceiling(request.lowest, request.highest)
   claim succeeds == (top is some(altitude) and is_searchable(request, altitude))
@@ -134,6 +137,7 @@ pub fn fewest_satellites(request: Request) -> Satellites? {
 
   // What's countable for the largest fleet is countable for them all.
   ceiling = ceiling_to_search(request)
+  bounds = bands.of(request.planet, request.camera, request.lowest, ceiling)
   for satellites in 1..request.satellites + 1 {
     // Every smaller size has been ruled out.
     invariant every size in 1..satellites {
@@ -141,7 +145,9 @@ pub fn fewest_satellites(request: Request) -> Satellites? {
     }
 
     sized = Request { ..request, satellites }
-    if candidates(sized, ceiling).any(cycle => will_do(sized, solve(sized, ceiling, cycle))) {
+    if not bounds.any(band => might_do(sized, band)) { continue }
+    if candidates(sized, ceiling)
+        .any(cycle => will_do(sized, solve(sized, ceiling, bounds, cycle))) {
       return satellites
     }
   }
@@ -152,6 +158,16 @@ pub fn fewest_satellites(request: Request) -> Satellites? {
 // The overlap alone isn't enough, since one of 0 or less lets in orbits with gaps.
 fn will_do(request: Request, orbit: Orbit) -> Bool {
   orbit.coverage == coverage.whole and has_overlap(request, orbit)
+}
+
+// Whether the band's widest strips would do, on the most tracks that the fleet could fly there.
+fn might_do(request: Request, band: Band) -> Bool {
+  width = band.half_width + band.half_width
+  tracks = fleets.most_tracks(band.pace, request.max_days, request.satellites)
+  spacing = request.planet.radius * tau / tracks
+  if not (width >= spacing) { return false }
+  least = request.min_overlap else return true
+  width - spacing >= overlaps.needed_to_show(least)
 }
 
 // The highest altitude to search. It fails if the request can't be searched at all.
@@ -213,7 +229,8 @@ spec fn is_in_range(request: Request, ceiling: F64, cycle: Cycle) -> Bool {
 
 // The cycle's orbit when no overlap is asked for.
 spec fn plain_orbit(request: Request, ceiling: F64, cycle: Cycle) -> Orbit {
-  solve(Request { ..request, min_overlap: none }, ceiling, cycle)
+  bounds = bands.of(request.planet, request.camera, request.lowest, ceiling)
+  solve(Request { ..request, min_overlap: none }, ceiling, bounds, cycle)
 }
 
 // Whether the orbit's printed overlap, read as a number, is as much as was asked for.
@@ -267,7 +284,7 @@ fn paces_up_to(request: Request, ceiling: F64) -> Paces {
 }
 
 // The cycle's pace has to be one that's flown between the lowest altitude and the ceiling.
-fn solve(request: Request, ceiling: F64, cycle: Cycle) -> Orbit {
+fn solve(request: Request, ceiling: F64, bounds: [Band], cycle: Cycle) -> Orbit {
   require request.lowest <= ceiling <= request.highest
   require cycles.revisit(cycle.days, request.satellites) <= request.max_days
   claim result.cycle == cycle and meets(request, result)
@@ -286,7 +303,10 @@ fn solve(request: Request, ceiling: F64, cycle: Cycle) -> Orbit {
     sure_span(planet, cycle, altitude, reach, planet.tilt_allowance(altitude)),
     sure_span(planet, cycle, altitude, sunken_reach, planet.j2_allowance(altitude)),
   )
-  half_width = planet.radius * span / 2.0
+
+  // The band's bound is never the smaller, but that takes trigonometry, so it's only tested. Rating
+  // by both is what proves that a size which the bands rule out has no orbit that will do.
+  half_width = min(planet.radius * span / 2.0, bands.holding(bounds, cycle).half_width)
   tracks = Fleet.of(cycle, request.satellites).tracks
   spacing = planet.radius * tau / F64(tracks)
   proof tracks_go_round(planet.radius, tracks, half_width + half_width)

@@ -1,3 +1,4 @@
+import ./pictures
 import ./planets { earth }
 import ./worlds { Planted, World }
 
@@ -288,6 +289,25 @@ test "the fewest is the first size whose list has an orbit that's labeled full" 
   sizes = List.filled_by(most, index => index + 1)
   first = sizes.find_where(satellites => has_full_orbit(Request { ..request, satellites }))
   expect fewest_satellites(request) == first.map(index => index + 1)
+}
+
+type Thousandths = Int where 1 <= it <= 1000
+
+// That's where a bound that was a little too tight would pass over the fewest.
+test "a size is found on any planet, though its best orbit only just shows the overlap" (
+  world: World,
+  width: Thousandths,
+  is_angle: Bool,
+  satellites: Most,
+) {
+  widest = if is_angle { 180.0 } else { world.radius }
+  camera = pictures.camera_of(widest * F64(width) / 1000.0, is_angle)
+  request = Request { ..pictures.all_altitudes(world, camera, 1), satellites }
+  best = ranked_orbits(request).max_by(orbit => orbit.overlap()) else panic("it has orbits")
+  asked = Request { ..request, min_overlap: overlaps.figure(best.overlap()).to_float() }
+  sizes = List.filled_by(satellites, index => index + 1)
+  first = sizes.find_where(size => has_full_orbit(Request { ..asked, satellites: size }))
+  expect fewest_satellites(asked) == first.map(index => index + 1)
 }
 
 test "an overlap that no orbit gives is refused, unless no cycle fits at all" {

@@ -85,6 +85,12 @@ proof fn no_factor_of_tracks(
   )
 }
 
+// No fleet of this size has more tracks, if its pace is at most this many orbits a day. Each
+// crossing in the longest round could be on a new one. The margin is for rounding.
+pub fn most_tracks(pace: F64, max_days: Count, satellites: Satellites) -> F64 {
+  pace * (F64(max_days * satellites) * 1.000000001)
+}
+
 // How many places behind a strip's satellite is the one that flies it in the next round.
 pub fn Fleet.handover(self) -> Int {
   claim 0 <= result < @satellites

@@ -718,6 +718,21 @@ test "daily pictures with 2 km to spare take 117 satellites" with scenarios {
   })
 }
 
+test "a fleet that's far out of reach, or one satellite short, is turned down" with scenarios {
+  month = "--min-altitude 450 --max-altitude 650 --max-days 30"
+  landsat = "--min-altitude 400 --max-altitude 1000 --max-days 16 --swath 185"
+  with_tool(() => {
+    expect run_command("{month} --swath 24 --max-satellites 1000 --min-overlap 25")
+      == refused(1, "no fleet of up to 1000 gives that overlap")
+    expect run_command("{landsat} --max-satellites 1000 --min-overlap 200")
+      == refused(1, "no fleet of up to 1000 gives that overlap")
+    expect run_command("{month} --swath 24 --max-satellites 424 --min-overlap 24.3")
+      == refused(1, "no fleet of up to 424 gives that overlap")
+    expect run_command("{month} --swath 0.1 --max-satellites 855")
+      == refused(1, "no fleet of up to 855 gives full coverage")
+  })
+}
+
 test "an overlap that allows gaps never gets a fleet with gaps called the fewest" with scenarios {
   request = "{daily} --min-overlap {each("0", "-0.0", "-0.1", "-5", "-1e308")}"
   with_tool(() => {

@@ -29,3 +29,14 @@ test "an overlap meets its nearest tenth of a km, and nothing more" (tenths: Ten
   expect shows_at_least(overlap, nearest)
   expect not shows_at_least(overlap, nearest.nextafter(F64.infinity()))
 }
+
+test "what's needed to show a figure is the least overlap that's rounded to it" (tenths: Tenths) {
+  least = F64(tenths) / 10.0 - each(0.0, 0.001, 0.099)
+  needed = needed_to_show(least)
+  expect shows_at_least(needed + 1e-8, least) and not shows_at_least(needed - 1e-8, least)
+}
+
+test "no overlap is shown as enough if it's less than what's needed" (overlap: F64) {
+  shown = figure(overlap).to_float() else return
+  expect overlap >= needed_to_show(shown) and overlap >= needed_to_show(-F64.max_value())
+}
