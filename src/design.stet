@@ -145,14 +145,37 @@ pub fn fewest_satellites(request: Request) -> Satellites? {
     }
 
     sized = Request { ..request, satellites }
-    if not bounds.any(band => might_do(sized, band)) { continue }
-    if candidates(sized, ceiling)
-        .any(cycle => will_do(sized, solve(sized, ceiling, bounds, cycle))) {
-      return satellites
-    }
+    if has_orbit_that_will_do(sized, ceiling, bounds) { return satellites }
   }
 
   none
+}
+
+fn has_orbit_that_will_do(request: Request, ceiling: F64, bounds: [Band]) -> Bool {
+  proved require request.lowest <= ceiling <= request.highest, request.planet.radius <= 1e100
+  proved require identical(
+    bounds,
+    bands.of(request.planet, request.camera, request.lowest, ceiling),
+  )
+  claim result == any cycle: Cycle { is_full(request, request.satellites, ceiling, cycle) }
+
+  if not bounds.any(band => might_do(request, band)) {
+    prove every cycle: Cycle { not is_full(request, request.satellites, ceiling, cycle) } by {
+      if is_full(request, request.satellites, ceiling, cycle)
+          and listed_orbit(request, ceiling, cycle) is some(orbit) {
+        prove orbit.strip_width >= orbit.spacing
+        prove any band in bounds { is_bounded(request, band, orbit) }
+        prove every band in bounds { not is_bounded(request, band, orbit) } by {
+          if is_bounded(request, band, orbit) { band_might_do(request, band, orbit) }
+        }
+      }
+    }
+
+    return false
+  }
+
+  candidates(request, ceiling)
+    .any(cycle => will_do(request, solve(request, ceiling, bounds, cycle)))
 }
 
 // The overlap alone isn't enough, since one of 0 or less lets in orbits with gaps.
@@ -163,11 +186,14 @@ fn will_do(request: Request, orbit: Orbit) -> Bool {
 // Whether the band's widest strips would do, on the most tracks that the fleet could fly there.
 fn might_do(request: Request, band: Band) -> Bool {
   width = band.half_width + band.half_width
-  tracks = fleets.most_tracks(band.pace, request.max_days, request.satellites)
-  spacing = request.planet.radius * tau / tracks
+  spacing = least_spacing(request, band)
   if not (width >= spacing) { return false }
   least = request.min_overlap else return true
   width - spacing >= overlaps.needed_to_show(least)
+}
+
+fn least_spacing(request: Request, band: Band) -> F64 {
+  request.planet.radius * tau / fleets.most_tracks(band.pace, request.max_days, request.satellites)
 }
 
 // The highest altitude to search. It fails if the request can't be searched at all.
@@ -247,8 +273,30 @@ spec fn is_wanted(request: Request, ceiling: F64, cycle: Cycle) -> Bool {
 // Whether a fleet of this size has the cycle in its list, with full coverage.
 spec fn is_full(request: Request, satellites: Satellites, ceiling: F64, cycle: Cycle) -> Bool {
   sized = Request { ..request, satellites }
-  is_wanted(sized, ceiling, cycle)
-    and coverage.label(plain_orbit(sized, ceiling, cycle).coverage) == "full"
+  is_in_range(sized, ceiling, cycle)
+    and listed_orbit(sized, ceiling, cycle) is some(orbit)
+    and coverage.label(orbit.coverage) == "full"
+}
+
+// The cycle's orbit, if it shows the overlap. This is for claims about sizes that are never solved
+// for. To a proof it's also none if solving would panic, and then there'd be no list to have it.
+fn listed_orbit(request: Request, ceiling: F64, cycle: Cycle) -> Orbit? {
+  claim (result is not none) == shows_enough(request, plain_orbit(request, ceiling, cycle))
+  claim if result is some(orbit) { identical(orbit, plain_orbit(request, ceiling, cycle)) }
+
+  bounds = bands.of(request.planet, request.camera, request.lowest, ceiling)
+  orbit = solve(request, ceiling, bounds, cycle)
+  if has_overlap(request, orbit) { orbit } else { none }
+}
+
+// The band's bounds hold for the orbit, if its strips meet.
+spec fn is_bounded(request: Request, band: Band, orbit: Orbit) -> Bool {
+  if request.planet.radius <= 1e100 and orbit.strip_width >= orbit.spacing {
+    orbit.strip_width <= band.half_width + band.half_width
+      and 0.0 <= least_spacing(request, band) <= orbit.spacing <= 1e101
+  } else {
+    true
+  }
 }
 
 spec fn meets(request: Request, orbit: Orbit) -> Bool {
@@ -289,6 +337,7 @@ fn solve(request: Request, ceiling: F64, bounds: [Band], cycle: Cycle) -> Orbit 
   require cycles.revisit(cycle.days, request.satellites) <= request.max_days
   claim result.cycle == cycle and meets(request, result)
   claim is_solved(request, ceiling, result) and goes_round_if_full(request, result)
+  claim any band in bounds { is_bounded(request, band, result) }
 
   planet = request.planet
   altitude = planet.altitude_for(cycle.orbits_per_day(), request.lowest, ceiling)
@@ -306,10 +355,18 @@ fn solve(request: Request, ceiling: F64, bounds: [Band], cycle: Cycle) -> Orbit 
 
   // The band's bound is never the smaller, but that takes trigonometry, so it's only tested. Rating
   // by both is what proves that a size which the bands rule out has no orbit that will do.
-  half_width = min(planet.radius * span / 2.0, bands.holding(bounds, cycle).half_width)
+  band = bands.holding(bounds, cycle)
+  half_width = min(planet.radius * span / 2.0, band.half_width)
+  proof doubles(half_width, band.half_width)
   tracks = Fleet.of(cycle, request.satellites).tracks
   spacing = planet.radius * tau / F64(tracks)
   proof tracks_go_round(planet.radius, tracks, half_width + half_width)
+  proof fleets.has_at_most(cycle, request.satellites, request.max_days, band.pace)
+  proof more_tracks_are_closer(
+    planet.radius,
+    tracks,
+    fleets.most_tracks(band.pace, request.max_days, request.satellites),
+  )
 
   Orbit {
     cycle,
@@ -333,6 +390,44 @@ fn least_height(request: Request, altitude: F64, tilt: F64) -> F64 {
 fn sure_span(planet: Planet, cycle: Cycle, altitude: F64, reach: F64, allowance: F64) -> F64 {
   ground_turns = planet.ground_turns(altitude, cycle.orbits_per_day(), allowance)
   cameras.sure_span(reach, planet.steepest_tilt(altitude, allowance), ground_turns)
+}
+
+// Wider strips that are closer together meet too, and overlap by no less.
+proof fn band_might_do(request: Request, band: Band, orbit: Orbit) {
+  require is_bounded(request, band, orbit), orbit.strip_width >= orbit.spacing
+  require request.planet.radius <= 1e100
+  require request.min_overlap is none
+    or request.min_overlap is some(least) and orbit.overlap() >= overlaps.needed_to_show(least)
+  claim might_do(request, band)
+
+  width = band.half_width + band.half_width
+  prove orbit.strip_width - orbit.spacing <= width - orbit.spacing
+  prove width - orbit.spacing <= width - least_spacing(request, band)
+}
+
+proof fn doubles(half: F64, most: F64) {
+  claim if half <= most and half + half >= 0.0 { half + half <= most + most }
+
+  if half <= most and half + half >= 0.0 {
+    prove half >= 0.0
+    prove half + half <= half + most
+    prove half + most <= most + most
+  }
+}
+
+proof fn more_tracks_are_closer(radius: Positive, tracks: fleets.Tracks, most: F64) {
+  require F64(tracks) <= most
+  claim if radius <= 1e100 {
+    0.0 <= radius * tau / most <= radius * tau / F64(tracks) <= 1e101
+  }
+
+  prove F64(tracks) >= 1.0
+
+  if radius <= 1e100 {
+    prove 0.0 <= radius * tau
+    prove radius * tau <= 1e100 * tau
+    prove radius * tau / F64(tracks) <= radius * tau / 1.0
+  }
 }
 
 proof fn tracks_go_round(radius: F64, tracks: fleets.Tracks, width: F64) {

@@ -91,6 +91,49 @@ pub fn most_tracks(pace: F64, max_days: Count, satellites: Satellites) -> F64 {
   pace * (F64(max_days * satellites) * 1.000000001)
 }
 
+pub proof fn has_at_most(cycle: Cycle, satellites: Satellites, max_days: Count, pace: F64) {
+  require cycles.revisit(cycle.days, satellites) <= max_days, cycle.orbits_per_day() <= pace
+  claim F64(Fleet.of(cycle, satellites).tracks) <= most_tracks(pace, max_days, satellites)
+
+  tracks = Fleet.of(cycle, satellites).tracks
+  groups = satellites / cycle.days.gcd(satellites)
+  prove tracks == groups * cycle.orbits
+  prove groups * cycle.days == satellites * cycles.revisit(cycle.days, satellites)
+  prove groups * cycle.days <= max_days * satellites
+  prove 1 <= max_days * satellites <= max_satellites * max_count
+  product_rounds(groups, cycle.orbits, tracks)
+  product_rounds(groups, cycle.days, max_days * satellites)
+  quotient_rounds(
+    F64(tracks),
+    F64(groups),
+    F64(cycle.orbits),
+    F64(cycle.days),
+    F64(max_days * satellites),
+  )
+  days = F64(max_days * satellites) * 1.000000001
+  prove 1.0 <= days <= 1e20
+  prove F64(tracks) <= cycle.orbits_per_day() * days
+  product_grows(cycle.orbits_per_day(), pace, days)
+}
+
+proof fn product_grows(less: F64, more: F64, factor: F64) {
+  require less <= more, 1.0 <= factor <= 1e20
+  claim less * factor <= more * factor
+}
+
+proof fn product_rounds(groups: Satellites, count: Count, total: Tracks) {
+  claim 1.0 <= F64(total) <= 1e19
+  claim if total == groups * count { F64(total) <= F64(groups) * F64(count) * 1.00000000001 }
+  claim if groups * count <= total { F64(groups) * F64(count) <= F64(total) * 1.00000000001 }
+}
+
+proof fn quotient_rounds(tracks: F64, groups: F64, orbits: F64, days: F64, most_days: F64) {
+  require 1.0 <= tracks <= 1e19, 1.0 <= groups <= 1000.0, 1.0 <= most_days <= 1e19
+  require 1.0 <= orbits <= 1e16, 1.0 <= days <= 1e16
+  require tracks <= groups * orbits * 1.00000000001, groups * days <= most_days * 1.00000000001
+  claim tracks <= orbits / days * (most_days * 1.000000001)
+}
+
 // How many places behind a strip's satellite is the one that flies it in the next round.
 pub fn Fleet.handover(self) -> Int {
   claim 0 <= result < @satellites
