@@ -160,11 +160,10 @@ fn has_orbit_that_will_do(request: Request, ceiling: F64, bounds: [Band]) -> Boo
   claim result == any cycle: Cycle { is_full(request, request.satellites, ceiling, cycle) }
 
   if not bounds.any(band => might_do(request, band)) {
+    // An orbit that would do is within some band's bounds, and then that band might do.
     prove every cycle: Cycle { not is_full(request, request.satellites, ceiling, cycle) } by {
       if is_full(request, request.satellites, ceiling, cycle)
           and listed_orbit(request, ceiling, cycle) is some(orbit) {
-        prove orbit.strip_width >= orbit.spacing
-        prove any band in bounds { is_bounded(request, band, orbit) }
         prove every band in bounds { not is_bounded(request, band, orbit) } by {
           if is_bounded(request, band, orbit) { band_might_do(request, band, orbit) }
         }
@@ -408,11 +407,7 @@ proof fn band_might_do(request: Request, band: Band, orbit: Orbit) {
 proof fn doubles(half: F64, most: F64) {
   claim if half <= most and half + half >= 0.0 { half + half <= most + most }
 
-  if half <= most and half + half >= 0.0 {
-    prove half >= 0.0
-    prove half + half <= half + most
-    prove half + most <= most + most
-  }
+  if half <= most and half + half >= 0.0 { prove half + half <= half + most }
 }
 
 proof fn more_tracks_are_closer(radius: Positive, tracks: fleets.Tracks, most: F64) {

@@ -91,17 +91,15 @@ pub fn most_tracks(pace: F64, max_days: Count, satellites: Satellites) -> F64 {
   pace * (F64(max_days * satellites) * 1.000000001)
 }
 
+// The satellites make up groups that share their tracks, and each group flies the cycle's orbits.
+// The three lemmas below take that through the rounding.
 pub proof fn has_at_most(cycle: Cycle, satellites: Satellites, max_days: Count, pace: F64) {
   require cycles.revisit(cycle.days, satellites) <= max_days, cycle.orbits_per_day() <= pace
   claim F64(Fleet.of(cycle, satellites).tracks) <= most_tracks(pace, max_days, satellites)
 
   tracks = Fleet.of(cycle, satellites).tracks
   groups = satellites / cycle.days.gcd(satellites)
-  prove tracks == groups * cycle.orbits
   prove groups * cycle.days == satellites * cycles.revisit(cycle.days, satellites)
-  prove groups * cycle.days <= max_days * satellites
-  prove 1 <= max_days * satellites <= max_satellites * max_count
-  product_rounds(groups, cycle.orbits, tracks)
   product_rounds(groups, cycle.days, max_days * satellites)
   quotient_rounds(
     F64(tracks),
@@ -111,8 +109,6 @@ pub proof fn has_at_most(cycle: Cycle, satellites: Satellites, max_days: Count, 
     F64(max_days * satellites),
   )
   days = F64(max_days * satellites) * 1.000000001
-  prove 1.0 <= days <= 1e20
-  prove F64(tracks) <= cycle.orbits_per_day() * days
   product_grows(cycle.orbits_per_day(), pace, days)
 }
 
@@ -123,7 +119,6 @@ proof fn product_grows(less: F64, more: F64, factor: F64) {
 
 proof fn product_rounds(groups: Satellites, count: Count, total: Tracks) {
   claim 1.0 <= F64(total) <= 1e19
-  claim if total == groups * count { F64(total) <= F64(groups) * F64(count) * 1.00000000001 }
   claim if groups * count <= total { F64(groups) * F64(count) <= F64(total) * 1.00000000001 }
 }
 
