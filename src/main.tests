@@ -928,6 +928,13 @@ table Mistake | arguments: Str                 | message: Str {
   no_days     | "--swath 1 --max-days 0"       | "--max-days must be 1 to 9007199254740992"
 }
 
+test "--help says which altitude is meant" with scenarios {
+  with_tool(() => {
+    help = run_command("--help").stdout.replace("\n", " ")
+    expect help.contains("mean semi-major axis") and help.contains("not the height flown")
+  })
+}
+
 test "a mistake in the options exits with 2" with scenarios {
   mistake = each(Mistake.all)
   with_tool(() => {
