@@ -13,7 +13,8 @@ None.
 4. A listed orbit really keeps its local time, and really retraces its track after its cycle, to first
    order in J2.
 5. Every listed orbit is within my altitude range, its revisit is within my `--max-days`, and none
-   that fits my request is missed.
+   that fits my request is missed. An altitude is the mean semi-major axis less the planet's radius at
+   the equator, and not the height flown.
 6. No orbit is ranked above one that covers more, or that covers as much with sharper pictures.
 7. The fleet that's called fewest has full coverage, and no smaller one has it on any orbit that fits
    my request, which includes any `--min-overlap`.

@@ -100,7 +100,13 @@ may only just meet, but 117 with 2 km to spare:
 - **Revisit** is the days between a fleet's passes over one track, and **Tracks** counts its distinct
   tracks. Satellites may share them: a pair on 72/5 flies 144, but a pair on 143/10 flies 143.
   Spacing, overlap and coverage go by these tracks.
-- **Altitude** is the orbit's mean radius less the planet's radius at the equator.
+- **Altitude** is the orbit's mean semi-major axis less the planet's radius at the equator, as missions
+  publish it. It isn't the height flown, so don't aim for it as an average. Landsat's 233/16 is listed at
+  699.58 km, but averages 703.97 and never comes below 702.4. A low orbit averages about 4 km above
+  its Altitude on Earth, 5 km on Mars and 700 km on Saturn. One that's tilted past 125 degrees averages
+  below it, by up to 5 km on Earth. The difference is about 0.75 J2 (1 − 3 cos² tilt) × the planet's
+  radius² / the semi-major axis. Your range, the ranking and Pixel all go by the listed figure, so the
+  craft may fly outside your range.
 - **Tilt** is 0 for an orbit along the equator that goes the way the planet goes round the Sun,
   whichever way the planet spins.
 - **Swath** is the picture's width at the equator, where the bulge holds the craft a few km off that
@@ -108,8 +114,8 @@ may only just meet, but 117 with 2 km to spare:
 - **Spacing** is between neighboring tracks along the equator. **Overlap** is what neighboring strips
   share there, and is negative for a gap. A pass slants, so it takes in a little more than its swath.
 - **Coverage** is of the equator, by daylight passes alone, rounded down. It says nothing of the poles.
-- **Pixel** is the ground under one pixel, straight down from the mean altitude. Without
-  `--pixel-angle`, it's a multiple of the size at `--min-altitude`.
+- **Pixel** is the ground under one pixel, straight down from the listed Altitude. In flight, Landsat's
+  is 0.6% larger. Without `--pixel-angle`, it's a multiple of the size at `--min-altitude`.
 
 The model has the bulge (J2) to first order, and a Sun that moves evenly along the equator. So a listed
 orbit needs trimming before it repeats exactly. Flown as listed, its track slips by up to 0.2 km a
@@ -131,8 +137,7 @@ that no fleet could give.
 ## What's proved, and what's tested
 The proofs are about the search and the strip order, and stop before the printing. They take the
 formulas of physics as given, and don't rule out a panic or running out of memory. So they speak of the
-altitudes, tilts and strip widths that the program works out, and not of a craft in flight. On Earth,
-a low orbit really averages about 4 km above its listed altitude, which may be outside your range.
+altitudes, tilts and strip widths that the program works out, and not of a craft in flight.
 
 Proved of the orbits that are listed:
 - Each cycle is in lowest terms, has a revisit no longer than you allowed, and is listed only once.

@@ -30,7 +30,7 @@ test "Landsat's gaps close at a swath of 168.6 km" {
   expect landsat_with(:swath(168.7)).coverage == coverage.whole
 }
 
-// Its published height at the equator is 705 km, though its mean altitude is 699.6.
+// Its published height at the equator is 705 km, though its listed altitude is 699.6.
 test "Landsat's 15 degrees take in what they do from its height at the equator" {
   expect landsat_with(:field_of_view(15.0)).swath.is_near(185.9, 0.1)
 }

@@ -45,7 +45,7 @@ fn step(planet: Planet, state: State, seconds: F64) -> State {
 }
 
 // Starts on the equator heading north, with the energy and the angular momentum about the pole
-// that the mean orbit has. The bulge holds the craft a few km off its mean radius there.
+// that the mean orbit has. The bulge holds the craft a few km off its semi-major axis there.
 fn launch(planet: Planet, orbit: Orbit) -> State {
   mean = planet.radius + orbit.altitude
   cosine = orbit.tilt.cos()
@@ -230,6 +230,40 @@ fn Quarter.trimmed_launch(self, orbit: Orbit) -> State {
 
   expect length(@miss(aim)) < 1e-6
   @path(aim)[0]
+}
+
+// The trimmed orbit's mean height above the equator's radius, and its least.
+fn flown_heights(planet: Planet, orbit: Orbit) -> (F64, F64) {
+  quarter = Quarter.of(planet, orbit.cycle)
+  var state = quarter.trimmed_launch(orbit), total = 0.0, least = F64.infinity()
+  for _ in 0..quarter_steps {
+    height = length(step(planet, state, quarter.step_seconds() / 2.0).position) - planet.radius
+    total += height
+    least = min(least, height)
+    state = step(planet, state, quarter.step_seconds())
+  }
+
+  (total / F64(quarter_steps), least)
+}
+
+test "Landsat is listed at 699.58 km, but averages 703.97 and stays above 702.4" {
+  request = pictures.all_altitudes(:earth, :swath(185.0), 16)
+  orbit = design.ranked_orbits(request).first_where(found => "{found.cycle}" == "233/16")
+    else panic("it was missed")
+  (mean, least) = flown_heights(request.planet, orbit)
+  expect [orbit.altitude.to_fixed(2), mean.to_fixed(2), least.to_fixed(1)]
+    == ["699.58", "703.97", "702.4"]
+}
+
+// The formula is first order, so it's out by a few times J2 of its own size.
+test "the mean height flown differs from the listed altitude as README.md says" {
+  world = each(World.all)
+  request = pictures.all_altitudes(world, :swath(100.0), 1)
+  for orbit in design.ranked_orbits(request) {
+    swing = world.j2 * world.radius.powi(2) / (world.radius + orbit.altitude)
+    expected = orbit.altitude + 0.75 * swing * (1.0 - 3.0 * orbit.tilt.cos().powi(2))
+    expect flown_heights(request.planet, orbit).0.is_near(expected, 3.0 * world.j2 * swing)
+  }
 }
 
 // Where the line of pixels meets the equator, against the stars, or none if that's out of sight.

@@ -11,7 +11,8 @@ import ./report
 
 // Designs orbits that cross the equator at a fixed local time and retrace their ground track after
 // a whole number of days. Give the camera's width by --swath or --fov. The planet is Earth unless
-// you change its constants.
+// you change its constants. An altitude is the mean semi-major axis less the planet's radius at the
+// equator, and not the height flown, which on Earth differs by a few km.
 data Options {
   min_altitude: Positive,  // the lowest altitude to consider
   max_altitude: Positive,  // the highest

@@ -118,8 +118,8 @@ test "the thinnest gap that there can be is printed as a gap" with scenarios {
   })
 }
 
-// In a step-by-step flight, 7/1 crosses the equator 2 km below its mean altitude, and 44/3 crosses
-// it 6 km above.
+// In a step-by-step flight, 7/1 crosses the equator 2 km below its listed altitude, and 44/3
+// crosses it 6 km above.
 test "the label goes by the height at which the craft crosses the equator" with scenarios {
   with_tool(() => {
     lower = run_command("--min-altitude 5100 --max-altitude 5200 --max-days 1 --fov 31.9").stdout
@@ -926,6 +926,41 @@ table Mistake | arguments: Str                 | message: Str {
   too_flat    | "--swath 1 --j2 0.0501"        | "--j2: has to be above 0, and at most 0.05"
   no_spin     | "--swath 1 --rotation 0"       | "--rotation: can't be 0"
   no_days     | "--swath 1 --max-days 0"       | "--max-days must be 1 to 9007199254740992"
+}
+
+test "the range, the ranking and Pixel go by the listed altitude" with scenarios {
+  arguments = "--min-altitude 690 --max-altitude 700 --max-days 16 --swath 185 --pixel-angle 42.5"
+    + " --cycle 102/7"
+  expected = """
+    Planet: GM 398600.4418 km^3/s^2, radius 6378.137 km, J2 0.00108263
+    Rotation 23.9344696 h, year 365.2421897 Earth days, so a day lasts 24.000 h
+    Found 3 orbits, 1 with full coverage
+
+    Rank        Cycle  Altitude    Tilt  Swath  Spacing  Overlap     Coverage   Pixel
+          orbits/days        km     deg     km       km       km                    m
+       1       233/16    699.58  98.186  185.0    172.0    +16.7  100.0% full  29.732
+       2       175/12    692.83  98.159  185.0    229.0    -40.3   82.4% gaps  29.445
+       3        102/7    696.69  98.174  185.0    392.9   -204.2   48.0% gaps  29.609
+
+    Strip order for 102/7: 102 strips, numbered westward along the equator
+
+    The day on which each neighboring strip is photographed, in a pattern that then repeats:
+      Strip  1  2  3  4  5  6  7
+        Day  1  6  4  2  7  5  3
+
+    Every strip, in the order flown:
+      Day 1:   1   8  15  22  29  36  43  50  57  64  71  78  85  92  99
+      Day 2:   4  11  18  25  32  39  46  53  60  67  74  81  88  95 102
+      Day 3:   7  14  21  28  35  42  49  56  63  70  77  84  91  98
+      Day 4:   3  10  17  24  31  38  45  52  59  66  73  80  87  94 101
+      Day 5:   6  13  20  27  34  41  48  55  62  69  76  83  90  97
+      Day 6:   2   9  16  23  30  37  44  51  58  65  72  79  86  93 100
+      Day 7:   5  12  19  26  33  40  47  54  61  68  75  82  89  96
+
+    """
+  with_tool(() => {
+    expect run_command(arguments) == CommandResult { stdout: expected }
+  })
 }
 
 test "--help says which altitude is meant" with scenarios {

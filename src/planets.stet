@@ -1,7 +1,7 @@
 // How a planet's bulge moves a circular orbit, averaged over each turn and to first order in J2.
 //
 // Lengths are in km, angles in radians and rates in radians a second. An altitude is the orbit's
-// mean radius less the planet's radius at the equator.
+// mean semi-major axis less the planet's radius at the equator, and not its mean height.
 import math { tau }
 
 pub type Positive = F64 where it > 0.0 and it.is_finite(), "has to be above 0"
@@ -118,7 +118,7 @@ pub fn Planet.ground_turns(self, altitude: F64, pace: F64, allowance: F64) -> (F
 }
 
 // How far the craft is outside the equator's radius as it passes this latitude, or 0 if it's
-// inside. The bulge holds a steep orbit above its mean altitude, and a flat one below.
+// inside. The bulge holds a steep orbit above its altitude, and a flat one below.
 pub fn Planet.height(self, altitude: F64, latitude: F64) -> F64 {
   swing = @j2 * @radius * (@radius / (@radius + altitude))
   lift = 1.0 - 2.5 * @tilt_cosine(altitude).powi(2) - 0.5 * latitude.sin().powi(2)

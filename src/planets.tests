@@ -2,8 +2,8 @@ import ./worlds { Planted, World }
 
 const mars = World.mars.planet()
 
-// The mean radius and inclination that are published for each mission, to the nearest km and tenth
-// of a degree or better.
+// The mean semi-major axis and inclination that are published for each mission, to the nearest km
+// and tenth of a degree or better.
 table Mission | orbits: F64 | days: F64 | radius: F64 | degrees: F64 {
   landsat_8   | 233.0       | 16.0      | 7077.7      | 98.2
   sentinel_1  | 175.0       | 12.0      | 7071.0      | 98.18
