@@ -36,6 +36,7 @@ None.
   the horizon, whatever width is given.
 - A pass is rated at the least height that the craft has while the equator is in its pictures. An
   orbit so low that this is underground is still listed, and covers nothing.
+- Coverage goes by GM and J2 on every planet, with room for a J4 like Earth's and no larger.
 - A pass is rated at the steepest tilt that it may really need. That divides the listed tilt's cosine c
   by 1 + 7.5 B c², where B is J2 × (planet's radius / orbit's radius)².
 - If the planet spins backward, a pass is credited only with what it takes in whether the ground turns

@@ -113,16 +113,25 @@ may only just meet, but 117 with 2 km to spare:
   altitude.
 - **Spacing** is between neighboring tracks along the equator. **Overlap** is what neighboring strips
   share there, and is negative for a gap. A pass slants, so it takes in a little more than its swath.
+  If the planet spins backward, its ground follows the pass, and a slow one may take in far less.
 - **Coverage** is of the equator, by daylight passes alone, rounded down. It says nothing of the poles.
+  It goes by GM and J2 alone, with room for a J4 like Earth's, which is about −1.4 J2². **"Full" can
+  fail on a body with a larger J4, such as Mars or the Moon.** The orbits at risk are the flat ones,
+  tilted past about 130 degrees, and the flatter the worse. On Mars, those are above about 4,500 km:
+  7/2 with `--swath 250` is listed as full with +147.5 km, but has gaps of 292 km under a J4 of
+  −1.54e-5. On the Moon, every orbit is that flat: 361/1, at 100 km with `--fov 10`, is listed as full,
+  but misses 5% under a J4 of −9.59e-6. If a planet spins backward, a J4 also matters wherever the
+  ground nearly keeps up with the pass, so that a strip takes in far less than its swath.
 - **Pixel** is the ground under one pixel, straight down from the listed Altitude. In flight, Landsat's
   is 0.6% larger. Without `--pixel-angle`, it's a multiple of the size at `--min-altitude`.
 
 The model has the bulge (J2) to first order, and a Sun that moves evenly along the equator. So a listed
 orbit needs trimming before it repeats exactly. Flown as listed, its track slips by up to 0.2 km a
 day on Earth, and by 40 km in a low orbit of Saturn. Trimming moves a low Earth orbit's tilt by about
-0.01 degrees, but one that's nearly flat by over a degree. Coverage allows for that, so it may be
-underrated by as much as half near 180 degrees. There's no drag, terrain or pointing error, so leave
-some overlap to spare, by `--min-overlap`.
+0.01 degrees, but one that's nearly flat by over a degree. Coverage allows for that, so under GM
+and J2 it isn't overrated. It may be underrated by as much as half near 180 degrees, and by more if the
+ground nearly keeps up with the pass or the orbit all but touches the ground. There's no J4, drag,
+terrain or pointing error, so leave some overlap to spare, by `--min-overlap`.
 
 Time and memory grow with the square of `--max-days`. For Earth from 400 to 1,000 km, 365 days take
 0.2 s, and 3,000 days take 13 s and 2.7 GB. They also grow with the length of the planet's day.

@@ -171,6 +171,19 @@ test "another planet's constants are used" with scenarios {
   })
 }
 
+// README.md warns that these two have gaps under their own planets' J4.
+test "coverage goes by GM and J2, even on Mars and the Moon" with scenarios {
+  mars = "--gm 42828.37 --radius 3396.19 --j2 0.00195545 --rotation 24.622962 --year 686.9726"
+  moon = "--gm 4902.8 --radius 1738 --j2 2.0321e-4 --rotation 655.72 --year 365.2422"
+  with_tool(() => {
+    high = run_command("{mars} --min-altitude 5000 --max-altitude 6000 --max-days 2 --swath 250")
+    expect high.stdout.contains(" 7/2 ") and high.stdout.contains("+147.5  100.0% full")
+
+    low = run_command("{moon} --min-altitude 50 --max-altitude 200 --max-days 1 --fov 10 --top 1")
+    expect low.stdout.contains(" 361/1 ") and low.stdout.contains("+0.4  100.0% full")
+  })
+}
+
 test "a pair shares the tracks of 143/10, and swaps them each round" with scenarios {
   arguments = "--min-altitude 750 --max-altitude 820 --max-days 5 --fov 20.6 --satellites 2"
     + " --cycle 143/10"
