@@ -137,11 +137,16 @@ Time and memory grow with the square of `--max-days`. For Earth from 400 to 1,00
 0.2 s, and 3,000 days take 13 s and 2.7 GB. They also grow with the length of the planet's day.
 
 A fleet of N has about N times as many orbits to list, and takes N times the time and memory. With 100
-satellites, those 365 days take 22 s and 6 GB. `--max-satellites` searches every size in turn, so its
-time grows with the square of the size that it reaches, while its memory is that size's. From 450 to
-650 km in 30 days, `--satellites 1000` takes 0.4 s, but ruling out every size up to 100 takes 1.3 s,
-and up to 1,000 takes two minutes. No search is refused for being slow or large, even for an overlap
-that no fleet could give.
+satellites, those 365 days take 22 s and 6 GB. From 450 to 650 km in 30 days, `--satellites 1000` takes
+half a second.
+
+`--max-satellites` passes over the sizes whose strips can't be wide enough, so a fleet that's out of
+reach is turned down at once. It's still slow when listing the fleet that it finds is, since it lists
+that size twice and searches the near misses below it. From 450 to 650 km, finding 856 satellites takes
+1 s with 30 days, and 4 s with 100. The near misses are most if the range takes in nearly flat orbits:
+from 100 to 10,000 km in 30 days, finding 609 takes 40 s. A range that's too narrow to hold a cycle has
+every size tried, which takes 3 s for 1,000 sizes and 365 days. No search is refused for being slow or
+large.
 
 ## What's proved, and what's tested
 The proofs are about the search and the strip order, and stop before the printing. They take the
@@ -176,6 +181,9 @@ Proved of fleets and the strip order:
   day. In the next round, each strip passes to the satellite that's the stated number of places behind.
 - The fleet that's called fewest has an orbit that's labeled full and shows any overlap that you asked
   for. No smaller fleet's list has such an orbit. If no fleet is found, no size up to your limit has one.
+  That covers the sizes that are passed over, since no strip is rated above the bound that rules them
+  out. Like the rest of a strip's width, that bound is only tested. It also takes an Overlap figure to
+  be rounded to the nearest tenth, and no figure meets your overlap without a check of that.
 
 Proved of refusals:
 - If there's an orbit to list, your request isn't refused, unless the planet has no days or the numbers
@@ -196,10 +204,15 @@ Only tested:
   and the made-up ones. From the height and tilt that the orbit is rated at, they cover the listed
   share, and on the six, the narrowest camera that's labeled full leaves no gap. On the six,
   that's also tried with every satellite's pictures, for a few fleets of up to 6.
-- That height and tilt, by trimming orbits of the six planets and flying them step by step. No strip
-  is rated wider than it's flown, to a ten-millionth.
+- That height and tilt, by trimming orbits and flying them step by step under GM and J2. That's done on
+  the six planets, and on made-up ones that spin either way, with low, flat orbits and with ground that
+  keeps up with the pass. No strip is rated wider than it's flown, to a ten-millionth. The six planets'
+  flights also check the mean height that's given under Altitude. No test flies a J4.
+- That the bound by which sizes are passed over never lowers a strip's rating, on the six planets and
+  made-up ones of every size. A script checks that 36 searches each end within 10 s.
 - Reading the options, the exit codes and all of the printing. On the six planets, every printed row
   is checked against the textbook solver and the pictures, for one satellite. A fleet's printed strip
   order is checked against a list of every satellite's crossings, and its table against examples.
   With `--min-overlap`, the rows, their order and ranks, the count and the strip order are checked
-  against what's printed without it.
+  against what's printed without it. The reason for turning down a fleet is checked against every
+  size's table.
