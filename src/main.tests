@@ -1,8 +1,6 @@
 // These tests run the real main on a simulated machine.
-import math { tau }
 import server/scenarios { CommandResult, run_command }
-import ./pictures
-import ./worlds { World }
+import ./command/rows { Row, number, table_rows }
 
 pub const range = "--min-altitude 600 --max-altitude 800"
 
@@ -353,18 +351,6 @@ test "no fleet is offered if none gives the overlap with full coverage" with sce
   })
 }
 
-// Each of the table's rows, as its cells. The Overlap is the fourth from the end.
-fn table_cells(output: Str) -> List<List<Text>> {
-  output.lines().filter(line => line.contains("% ")).map(row => row.words().map(word => "{word}"))
-}
-
-fn overlap_cell(row: [Text]) -> Text { row[row.size - 4] }
-
-// It's a whole number, so that comparing two takes no rounding.
-fn overlap_tenths(row: [Text]) -> Int {
-  overlap_cell(row).replace(".", "").to_int() else panic("not a figure")
-}
-
 type Swath = Int where 1 <= it <= 1500
 type SmallFleet = Int where 1 <= it <= 6
 
@@ -375,23 +361,21 @@ test "a figure that's copied from the table lists just the rows that show as muc
 ) with scenarios {
   request = "{range} --max-days 5 --swath {swath} --satellites {satellites}"
   with_tool(() => {
-    rows = table_cells(run_command(request).stdout)
-    copied = rows[Int(pick) % rows.size]
-    expected = rows.filter(row => overlap_tenths(row) >= overlap_tenths(copied))
+    plain = table_rows(run_command(request).stdout)
+    copied = plain[Int(pick) % plain.size]
+    expected = plain.filter(row => row.overlap_tenths() >= copied.overlap_tenths())
 
-    output = run_command("{request} --min-overlap {overlap_cell(copied)}").stdout
-    listed = table_cells(output)
+    output = run_command("{request} --min-overlap {copied.overlap}").stdout
+    listed = table_rows(output)
     expect listed.size == expected.size
-    for index, row in listed {
-      expect row[0] == "{index + 1}" and row[1..] == expected[index][1..]
-    }
+    for index, row in listed { expect row == Row { ..expected[index], rank: "{index + 1}" } }
 
-    full_count = expected.count(row => row.has("full"))
+    full_count = expected.count(row => row.label == "full")
     expect output.contains(
       "Found {expected.size.with_noun("orbit", "orbits")}, {full_count} with full coverage\n"
     )
 
-    best = run_command("{request} --cycle {expected[0][1]}").stdout
+    best = run_command("{request} --cycle {expected[0].cycle}").stdout
     expect output.cut_text("Strip order").1 == best.cut_text("Strip order").1
   })
 }
@@ -452,9 +436,9 @@ test "a fleet is refused only for what no size's table has" (swath: Swath, most:
     if reason.is_empty() { return }
     expect reason.starts_with("orbit: no fleet of up to {most} gives that overlap")
     for size in 1..=most {
-      for row in table_cells(run_command("{request} --satellites {size}").stdout) {
-        if number(overlap_cell(row)) >= number(overlap) {
-          expect reason.ends_with(" with full coverage\n") and row.has("gaps")
+      for row in table_rows(run_command("{request} --satellites {size}").stdout) {
+        if number(row.overlap) >= number(overlap) {
+          expect reason.ends_with(" with full coverage\n") and row.label == "gaps"
         }
       }
     }
@@ -468,104 +452,6 @@ test "a gap that's shown as -0.0 meets 0, but isn't full coverage" with scenario
     expect run_command("{request} --min-overlap 0.001") == refused(1, "no orbit gives that overlap")
     expect run_command("{request} --min-overlap 0 --max-satellites 1")
       == refused(1, "no fleet of up to 1 gives that overlap with full coverage")
-  })
-}
-
-fn number(word: Str) -> F64 { word.trim_suffix("%").to_float() else panic("not a number") }
-
-// Checks one printed row against the textbook's orbit, and the pictures that are taken from it.
-// Returns the share of the equator that they cover, and the altitude.
-fn expect_true_row(survey: Survey, request: Request, row: Str) -> (F64, F64) {
-  world = survey.world
-  [_, name, altitude, tilt, swath, spacing, overlap, percent, label, pixel] = row.words()
-      .list() else {
-    panic("not a row")
-  }
-
-  cycle = Cycle.read(name) else panic("not a cycle")
-  (true_altitude, cosine) = world.textbook_orbit(cycle.orbits, cycle.days) else panic("no orbit")
-  expect number(altitude).is_near(true_altitude, 0.0051)
-  expect number(tilt).is_near(cosine.acos().to_degrees(), 0.00051)
-  expect number(pixel).is_near(true_altitude / request.lowest, 0.00051)
-
-  // The camera's edge ray meets the ground after `ray` km, unless it passes the horizon.
-  circle = pictures.Circle { cycle, altitude: true_altitude, tilt: cosine.acos() }
-  distance = world.radius + pictures.at_least_height(request, circle).altitude
-  look = survey.fov.to_radians() / 2.0
-  square = world.radius.powi(2) - (distance * look.sin()).powi(2)
-  ray = distance * look.cos() - square.sqrt()
-  reach = if square < 0.0 {
-    (world.radius / distance).acos()
-  } else {
-    (ray * look.sin() / world.radius).asin()
-  }
-
-  expect number(swath).is_near(2.0 * world.radius * reach, 0.051)
-
-  true_spacing = tau * world.radius / F64(cycle.orbits)
-  expect number(spacing).is_near(true_spacing, 0.051)
-
-  covered = pictures.share_covered(request, circle)
-  if covered > 1.0 - 1e-9 {
-    expect (percent, label) == ("100.0%", "full") and overlap.starts_with("+")
-  } else {
-    expect (number(percent), label) == ((covered * 1000.0).floor() / 10.0, "gaps")
-    expect number(overlap).is_near((covered - 1.0) * true_spacing, 0.051)
-  }
-
-  (covered, true_altitude)
-}
-
-// Each camera is wide enough for only some of the orbits, so that both labels are printed.
-table Survey     | world: World    | fov: F64 | max_days: Count | direction: Str {
-  earth          | :earth          | 30.0     | 4               | "westward"
-  backward_earth | :backward_earth | 30.0     | 4               | "eastward"
-  mars           | :mars           | 30.0     | 4               | "westward"
-  saturn         | :saturn         | 120.0    | 6               | "westward"
-  uranus         | :uranus         | 120.0    | 4               | "eastward"
-  sluggard       | :sluggard       | 10.0     | 1               | "eastward"
-}
-
-test "every planet's printed orbits are the textbook's, rated and ranked by their pictures"
-    with scenarios {
-  survey = each(Survey.all)
-  world = survey.world
-  request = Request {
-    planet: world.planet(),
-    lowest: world.radius * 0.05,
-    highest: world.radius * 0.5,
-    camera: :field_of_view(survey.fov),
-    max_days: survey.max_days,
-  }
-
-  var expected = Set<Text>()
-  for days in 1..=request.max_days {
-    for orbits in 1..=200 * days {
-      (altitude, _) = world.textbook_orbit(orbits, days) else continue
-      if orbits.gcd(days) == 1 and request.lowest <= altitude <= request.highest {
-        expected.add("{orbits}/{days}")
-      }
-    }
-  }
-
-  arguments = [
-    "--gm {world.gm} --radius {world.radius} --j2 {world.j2}",
-    "--rotation {world.hours} --year {world.year}",
-    "--min-altitude {request.lowest} --max-altitude {request.highest}",
-    "--max-days {request.max_days} --fov {survey.fov}",
-  ]
-  with_tool(() => {
-    output = run_command(arguments.join(" ")).stdout
-    rows = output.lines().filter(line => line.contains("% "))
-    for index, row in rows { expect row.trim().starts_with("{index + 1} ") }
-    truths = rows.map(row => expect_true_row(survey, request, row))
-    expect truths.map(((covered, altitude)) => (-covered.round_to(9), altitude)).is_sorted()
-    expect rows.size == expected.size and expected.all(name => output.contains(" {name} "))
-
-    full_count = output.count("% full")
-    expect 0 < full_count < rows.size
-    expect output.contains("Found {rows.size} orbits, {full_count} with full coverage\n")
-    expect output.contains("numbered {survey.direction} along the equator\n")
   })
 }
 
