@@ -62,6 +62,53 @@ test "--top shortens the table, but not the count" with scenarios {
   })
 }
 
+test "a pattern of more than 16 days goes on in a second row" with scenarios {
+  arguments = "--min-altitude 690 --max-altitude 712 --max-days 17 --swath 160 --top 3"
+  expected = """
+    Planet: GM 398600.4418 km^3/s^2, radius 6378.137 km, J2 0.00108263
+    Rotation 23.9344696 h, year 365.2421897 Earth days, so a day lasts 24.000 h
+    Found 9 orbits, 2 with full coverage
+
+    Rank        Cycle  Altitude    Tilt  Swath  Spacing  Overlap     Coverage     Pixel
+          orbits/days        km     deg     km       km       km               relative
+       1       248/17    691.24  98.152  160.0    161.6     +1.6  100.0% full     1.002
+       2       247/17    710.35  98.230  160.0    162.2     +1.0  100.0% full     1.029
+       3       233/16    699.58  98.186  160.0    172.0     -8.8   94.9% gaps     1.014
+
+    Strip order for 248/17: 248 strips, numbered westward along the equator
+
+    The day on which each neighboring strip is photographed, in a pattern that then repeats:
+      Strip   1  2   3   4  5  6   7  8  9  10  11  12  13  14  15  16
+        Day   1  6  11  16  4  9  14  2  7  12  17   5  10  15   3   8
+
+      Strip  17
+        Day  13
+
+    Every strip, in the order flown:
+      Day  1:   1  18  35  52  69  86 103 120 137 154 171 188 205 222 239
+      Day  2:   8  25  42  59  76  93 110 127 144 161 178 195 212 229 246
+      Day  3:  15  32  49  66  83 100 117 134 151 168 185 202 219 236
+      Day  4:   5  22  39  56  73  90 107 124 141 158 175 192 209 226 243
+      Day  5:  12  29  46  63  80  97 114 131 148 165 182 199 216 233
+      Day  6:   2  19  36  53  70  87 104 121 138 155 172 189 206 223 240
+      Day  7:   9  26  43  60  77  94 111 128 145 162 179 196 213 230 247
+      Day  8:  16  33  50  67  84 101 118 135 152 169 186 203 220 237
+      Day  9:   6  23  40  57  74  91 108 125 142 159 176 193 210 227 244
+      Day 10:  13  30  47  64  81  98 115 132 149 166 183 200 217 234
+      Day 11:   3  20  37  54  71  88 105 122 139 156 173 190 207 224 241
+      Day 12:  10  27  44  61  78  95 112 129 146 163 180 197 214 231 248
+      Day 13:  17  34  51  68  85 102 119 136 153 170 187 204 221 238
+      Day 14:   7  24  41  58  75  92 109 126 143 160 177 194 211 228 245
+      Day 15:  14  31  48  65  82  99 116 133 150 167 184 201 218 235
+      Day 16:   4  21  38  55  72  89 106 123 140 157 174 191 208 225 242
+      Day 17:  11  28  45  62  79  96 113 130 147 164 181 198 215 232
+
+    """
+  with_tool(() => {
+    expect run_command(arguments) == CommandResult { stdout: expected }
+  })
+}
+
 test "--cycle chooses whose strips are printed, from all the orbits found" with scenarios {
   request = "{range} --max-days 16 --swath 185 --top 1"
   with_tool(() => {
@@ -86,6 +133,39 @@ test "another planet's constants are used" with scenarios {
       run_command("{mars} --min-altitude 250 --max-altitude 350 --max-days 1 --swath 30").stdout
     expect output.contains("a day lasts 24.660 h\n")
     expect output.contains("13/1")
+  })
+}
+
+test "Mars's cycles are counted in its own days" with scenarios {
+  arguments = "--min-altitude 250 --max-altitude 350 --max-days 5 --swath 400 {mars}"
+  expected = """
+    Planet: GM 42828.37 km^3/s^2, radius 3396.19 km, J2 0.00195545
+    Rotation 24.622962 h, year 686.9726 Earth days, so a day lasts 24.660 h
+    Found 4 orbits, 2 with full coverage
+
+    Rank        Cycle  Altitude    Tilt  Swath  Spacing  Overlap     Coverage     Pixel
+          orbits/days        km     deg     km       km       km               relative
+       1         66/5    258.70  92.558  400.0    323.3    +78.4  100.0% full     1.035
+       2         64/5    334.71  92.749  400.0    333.4    +68.5  100.0% full     1.339
+       3         51/4    344.49  92.774  400.0    418.4    -16.4   96.0% gaps     1.378
+       4         13/1    296.22  92.651  400.0   1641.5  -1239.6   24.4% gaps     1.185
+
+    Strip order for 66/5: 66 strips, numbered westward along the equator
+
+    The day on which each neighboring strip is photographed, in a pattern that then repeats:
+      Strip  1  2  3  4  5
+        Day  1  5  4  3  2
+
+    Every strip, in the order flown:
+      Day 1:  1  6 11 16 21 26 31 36 41 46 51 56 61 66
+      Day 2:  5 10 15 20 25 30 35 40 45 50 55 60 65
+      Day 3:  4  9 14 19 24 29 34 39 44 49 54 59 64
+      Day 4:  3  8 13 18 23 28 33 38 43 48 53 58 63
+      Day 5:  2  7 12 17 22 27 32 37 42 47 52 57 62
+
+    """
+  with_tool(() => {
+    expect run_command(arguments) == CommandResult { stdout: expected }
   })
 }
 

@@ -1,5 +1,5 @@
-// Orbits that are on the edge of being labeled full.
-import server/scenarios { run_command }
+// The coverage and the label of orbits that are easily overrated.
+import server/scenarios { CommandResult, run_command }
 import ../design { Request }
 import ../main { mars, refused, uranus, with_tool }
 import ../planets { earth }
@@ -57,6 +57,101 @@ test "a nearly flat orbit isn't labeled full on the strength of its listed tilt"
   with_tool(() => {
     output = run_command("--min-altitude 500 --max-altitude 6000 --max-days 3 --swath 60").stdout
     expect output.contains(" 19/3 ") and output.contains(", 0 with full coverage\n")
+  })
+}
+
+test "flat orbits are listed up to the ceiling, and ranked by their coverage" with scenarios {
+  arguments = "--min-altitude 5000 --max-altitude 50000 --max-days 3 --swath 60"
+  expected = """
+    Planet: GM 398600.4418 km^3/s^2, radius 6378.137 km, J2 0.00108263
+    Rotation 23.9344696 h, year 365.2421897 Earth days, so a day lasts 24.000 h
+    Found 4 orbits, 0 with full coverage
+
+    Rank        Cycle  Altitude     Tilt  Swath  Spacing  Overlap    Coverage     Pixel
+          orbits/days        km      deg     km       km       km              relative
+       1         19/3   5972.49  178.131   60.0   2109.2  -1161.0  44.9% gaps     1.194
+       2         20/3   5554.88  152.387   60.0   2003.8  -1858.1   7.2% gaps     1.111
+       3         13/2   5759.16  160.109   60.0   3082.7  -2883.9   6.4% gaps     1.152
+       4          7/1   5171.05  142.213   60.0   5725.0  -5616.3   1.8% gaps     1.034
+
+    Strip order for 19/3: 19 strips, numbered westward along the equator
+
+    The day on which each neighboring strip is photographed, in a pattern that then repeats:
+      Strip  1  2  3
+        Day  1  3  2
+
+    Every strip, in the order flown:
+      Day 1:  1  4  7 10 13 16 19
+      Day 2:  3  6  9 12 15 18
+      Day 3:  2  5  8 11 14 17
+
+    """
+  with_tool(() => {
+    expect run_command(arguments) == CommandResult { stdout: expected }
+  })
+}
+
+test "a low, flat orbit gets its second rating on a planet that spins forward" with scenarios {
+  arguments = "--min-altitude 500 --max-altitude 900 --max-days 2 --fov 123.5"
+    + " --j2 0.05 --rotation 10 --year 1.25"
+  expected = """
+    Planet: GM 398600.4418 km^3/s^2, radius 6378.137 km, J2 0.05
+    Rotation 10 h, year 1.25 Earth days, so a day lasts 15.000 h
+    Found 1 orbit, 0 with full coverage
+
+    Rank        Cycle  Altitude     Tilt   Swath  Spacing  Overlap    Coverage     Pixel
+          orbits/days        km      deg      km       km       km              relative
+       1         21/2    531.27  145.904  1320.0   1908.3   -249.7  86.9% gaps     1.063
+
+    Strip order for 21/2: 21 strips, numbered westward along the equator
+
+    The day on which each neighboring strip is photographed, in a pattern that then repeats:
+      Strip  1  2
+        Day  1  2
+
+    Every strip, in the order flown:
+      Day 1:  1  3  5  7  9 11 13 15 17 19 21
+      Day 2:  2  4  6  8 10 12 14 16 18 20
+
+    """
+  with_tool(() => {
+    expect run_command(arguments) == CommandResult { stdout: expected }
+  })
+}
+
+test "a pass that the ground keeps up with takes in far less than its swath" with scenarios {
+  arguments = "--min-altitude 124885 --max-altitude 124895 --max-days 27 --swath 16300 {uranus}"
+  expected = """
+    Planet: GM 5793939 km^3/s^2, radius 25559 km, J2 0.00334343
+    Rotation -17.24 h, year 30688.5 Earth days, so a day lasts 17.240 h
+    Found 1 orbit, 0 with full coverage
+
+    Rank        Cycle   Altitude     Tilt    Swath  Spacing   Overlap   Coverage     Pixel
+          orbits/days         km      deg       km       km        km             relative
+       1        11/27  124890.13  113.385  16300.0  14599.3  -14444.5  1.0% gaps     1.000
+
+    Strip order for 11/27: 11 strips, numbered eastward along the equator
+
+    The day on which each neighboring strip is photographed:
+      Strip  1   2   3   4  5  6   7   8   9  10  11
+        Day  1  23  18  13  8  3  25  20  15  10   5
+
+    Every strip, in the order flown:
+      Day  1:  1
+      Day  3:  6
+      Day  5: 11
+      Day  8:  5
+      Day 10: 10
+      Day 13:  4
+      Day 15:  9
+      Day 18:  3
+      Day 20:  8
+      Day 23:  2
+      Day 25:  7
+
+    """
+  with_tool(() => {
+    expect run_command(arguments) == CommandResult { stdout: expected }
   })
 }
 

@@ -122,6 +122,47 @@ test "a gap that's shown as -0.0 meets 0, but isn't full coverage" with scenario
   })
 }
 
+test "an orbit that meets 0 with a gap is still listed as having gaps" with scenarios {
+  arguments = "--min-altitude 699 --max-altitude 700 --max-days 16 --swath 168.58 --min-overlap 0"
+  expected = """
+    Planet: GM 398600.4418 km^3/s^2, radius 6378.137 km, J2 0.00108263
+    Rotation 23.9344696 h, year 365.2421897 Earth days, so a day lasts 24.000 h
+    Found 1 orbit, 0 with full coverage
+
+    Rank        Cycle  Altitude    Tilt  Swath  Spacing  Overlap    Coverage     Pixel
+          orbits/days        km     deg     km       km       km              relative
+       1       233/16    699.58  98.186  168.6    172.0     -0.0  99.9% gaps     1.001
+
+    Strip order for 233/16: 233 strips, numbered westward along the equator
+
+    The day on which each neighboring strip is photographed, in a pattern that then repeats:
+      Strip  1  2   3  4   5  6   7  8  9  10  11  12  13  14  15  16
+        Day  1  8  15  6  13  4  11  2  9  16   7  14   5  12   3  10
+
+    Every strip, in the order flown:
+      Day  1:   1  17  33  49  65  81  97 113 129 145 161 177 193 209 225
+      Day  2:   8  24  40  56  72  88 104 120 136 152 168 184 200 216 232
+      Day  3:  15  31  47  63  79  95 111 127 143 159 175 191 207 223
+      Day  4:   6  22  38  54  70  86 102 118 134 150 166 182 198 214 230
+      Day  5:  13  29  45  61  77  93 109 125 141 157 173 189 205 221
+      Day  6:   4  20  36  52  68  84 100 116 132 148 164 180 196 212 228
+      Day  7:  11  27  43  59  75  91 107 123 139 155 171 187 203 219
+      Day  8:   2  18  34  50  66  82  98 114 130 146 162 178 194 210 226
+      Day  9:   9  25  41  57  73  89 105 121 137 153 169 185 201 217 233
+      Day 10:  16  32  48  64  80  96 112 128 144 160 176 192 208 224
+      Day 11:   7  23  39  55  71  87 103 119 135 151 167 183 199 215 231
+      Day 12:  14  30  46  62  78  94 110 126 142 158 174 190 206 222
+      Day 13:   5  21  37  53  69  85 101 117 133 149 165 181 197 213 229
+      Day 14:  12  28  44  60  76  92 108 124 140 156 172 188 204 220
+      Day 15:   3  19  35  51  67  83  99 115 131 147 163 179 195 211 227
+      Day 16:  10  26  42  58  74  90 106 122 138 154 170 186 202 218
+
+    """
+  with_tool(() => {
+    expect run_command(arguments) == CommandResult { stdout: expected }
+  })
+}
+
 test "an overlap that leaves no orbit, or not the one asked for, exits with 1" with scenarios {
   request = "{range} --max-days 4 --fov 60"
   with_tool(() => {

@@ -142,6 +142,13 @@ test "--max-satellites still refuses a cycle that's not found, a weak bulge and 
   })
 }
 
+test "--max-satellites refuses a range that's too high to hold a local time" with scenarios {
+  request = "--min-altitude 7000 --max-altitude 8000 --max-days 16 --swath 185"
+  with_tool(() => {
+    expect run_command("{request} --max-satellites 10") == too_weak()
+  })
+}
+
 test "a request that's refused gets the same reason with --min-overlap" with scenarios {
   mistake = each("--j2 1e-6", "--rotation 240 --year 10", "--gm 1e308")
   request = "{range} --max-days 4 --fov 60 {mistake} {each("", "--max-satellites 6")}"
