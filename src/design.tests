@@ -1,3 +1,4 @@
+import ./helpers { cycle_of, orbit_on }
 import ./pictures
 import ./planets { earth }
 import ./worlds { Planted, World }
@@ -13,8 +14,7 @@ const landsat = Request {
 fn names(request: Request) -> List<Text> { ranked_orbits(request).map(orbit => "{orbit.cycle}") }
 
 fn landsat_with(camera: Camera) -> Orbit {
-  orbits = ranked_orbits(Request { ..landsat, camera })
-  orbits.first_where(orbit => orbit.cycle.orbits == 233) else panic("233/16 is missing")
+  orbit_on(cycle_of(233, 16), ranked_orbits(Request { ..landsat, camera }))
 }
 
 test "Landsat's orbit is found, and has no gaps" {
@@ -133,7 +133,7 @@ test "constants of any size give finite orbits or a refusal" (
 
 fn expect_found(planted: Planted, camera: Camera) {
   listed = ranked_orbits(planted.request(camera))
-  orbit = listed.first_where(found => found.cycle == planted.cycle()) else panic("it was missed")
+  orbit = orbit_on(planted.cycle(), listed)
   expect (orbit.altitude / planted.altitude()).is_near(1.0, 1e-7)
   expect (orbit.tilt.cos() / planted.tilt_cosine()).is_near(1.0, 1e-11)
   expect_finite(listed)
@@ -230,7 +230,7 @@ test "a fleet changes an orbit's spacing and coverage, and nothing else" (satell
   request = Request { ..landsat, camera: :field_of_view(2.0), max_days: 4 }
   listed = ranked_orbits(Request { ..request, satellites })
   for alone in ranked_orbits(request) {
-    orbit = listed.first_where(found => found.cycle == alone.cycle) else panic("it was missed")
+    orbit = orbit_on(alone.cycle, listed)
     expect Orbit { ..orbit, spacing: alone.spacing, coverage: alone.coverage } == alone
   }
 }
@@ -238,7 +238,7 @@ test "a fleet changes an orbit's spacing and coverage, and nothing else" (satell
 // Twice 143 strips of this width would go round the planet.
 test "a track that two satellites share counts once" {
   pair = Request { ..landsat, camera: :swath(200.0), max_days: 5, satellites: 2 }
-  orbit = ranked_orbits(pair).first_where(found => "{found.cycle}" == "143/10") else panic("missed")
+  orbit = orbit_on(cycle_of(143, 10), ranked_orbits(pair))
   expect orbit.spacing.is_near(280.2, 0.05)
   expect coverage.percent(orbit.coverage) == "72.9%"
 }

@@ -1,18 +1,16 @@
-fn fleet(orbits: Count, days: Count, satellites: Satellites) -> Fleet {
-  Fleet.of(Cycle.of(orbits, days) else panic("not in lowest terms"), satellites)
-}
+import ./helpers { fleet_of }
 
 test "a pair flies twice the tracks of 72/5, but shares those of 143/10" {
-  apart = fleet(72, 5, 2)
+  apart = fleet_of(72, 5, 2)
   expect (apart.tracks, apart.revisit, apart.handover()) == (144, 5, 0)
 
-  sharing = fleet(143, 10, 2)
+  sharing = fleet_of(143, 10, 2)
   expect (sharing.tracks, sharing.revisit, sharing.handover()) == (143, 5, 1)
 }
 
 test "the largest fleet's tracks can be counted" {
-  expect fleet(max_count, 1, 1000).tracks == 1000 * max_count
-  expect fleet(1, max_count, 1000).revisit == max_count / 8
+  expect fleet_of(max_count, 1, 1000).tracks == 1000 * max_count
+  expect fleet_of(1, max_count, 1000).revisit == max_count / 8
 }
 
 type Orbits = Int where 1 <= it <= 40

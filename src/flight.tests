@@ -7,9 +7,10 @@ import ./coverage
 import ./cycles { Count, Cycle }
 import ./design { Orbit, Request }
 import ./fleets { Fleet }
+import ./helpers { cycle_of, fleet_of, orbit_on }
 import ./pictures { Percent }
 import ./planets { Planet }
-import ./strips
+import ./strips { Pass }
 import ./worlds { Planted, World }
 
 type Vector = [F64; 3]
@@ -89,33 +90,42 @@ table Trip | world: World    | orbits: Count | days: Count {
   mars     | :mars           | 66            | 5
 }
 
-// The design leaves out terms in J2 squared, which are about a thousandth of the bulge's drift. A
-// design that left out the bulge's effect on the period would miss by half a degree a day.
-test "a flown orbit holds its local time, and crosses its strips in the listed order" {
-  trip = each(Trip.all)
-  planet = trip.world.planet()
+// Designs the trip's orbit for this fleet, and flies its first satellite.
+fn Trip.crossings(self, fleet: Fleet) -> List<Crossing> {
   request = Request {
-    planet,
+    planet: @world.planet(),
     lowest: 200.0,
     highest: 6000.0,
     camera: :swath(100.0),
-    max_days: trip.days,
+    max_days: @days,
+    satellites: fleet.satellites,
   }
 
-  listed = design.ranked_orbits(request)
-  cycle = Cycle.of(trip.orbits, trip.days) else panic("not in lowest terms")
-  orbit = listed.first_where(found => found.cycle == cycle) else panic("the cycle is missing")
-  passes = strips.passes(Fleet.of(orbit.cycle, 1))
-  tolerance = 0.003 * F64(trip.days)
-  strip_angle = (if planet.tracks_move_west() { -tau } else { tau }) / F64(trip.orbits)
-  for number, crossing in fly(planet, orbit) {
+  fly(request.planet, orbit_on(fleet.cycle, design.ranked_orbits(request)))
+}
+
+// In degrees. The design leaves out terms in J2 squared, which are about a thousandth of the
+// bulge's drift. One that left out the bulge's effect on the period would miss by half a degree a
+// day.
+fn Trip.tolerance(self) -> F64 { 0.003 * F64(@days) }
+
+fn strip_longitude(planet: Planet, fleet: Fleet, pass: Pass) -> F64 {
+  (if planet.tracks_move_west() { -tau } else { tau }) / F64(fleet.tracks) * F64(pass.strip)
+}
+
+test "a flown orbit holds its local time, and crosses its strips in the listed order" {
+  trip = each(Trip.all)
+  planet = trip.world.planet()
+  fleet = fleet_of(trip.orbits, trip.days)
+  passes = strips.passes(fleet)
+  for number, crossing in trip.crossings(fleet) {
     sun = tau * crossing.seconds / (planet.year_days * 86400.0)
-    expect degrees_apart(crossing.direction, sun) < tolerance
+    expect degrees_apart(crossing.direction, sun) < trip.tolerance()
 
     // The last crossing is back on the first strip.
     pass = passes[number % trip.orbits]
     longitude = crossing.direction - tau * crossing.seconds / (planet.rotation_hours * 3600.0)
-    expect degrees_apart(longitude, strip_angle * F64(pass.strip)) < tolerance
+    expect degrees_apart(longitude, strip_longitude(planet, fleet, pass)) < trip.tolerance()
     if number < trip.orbits {
       expect (crossing.seconds / planet.day_seconds()).floor() == F64(pass.day)
     }
@@ -128,22 +138,9 @@ test "each flown satellite is over its strip on its day, and hands it on as list
   trip = each(Trip.all)
   satellites = each(2, 3, 4, 10)
   planet = trip.world.planet()
-  request = Request {
-    planet,
-    lowest: 200.0,
-    highest: 6000.0,
-    camera: :swath(100.0),
-    max_days: trip.days,
-    satellites,
-  }
-
-  cycle = Cycle.of(trip.orbits, trip.days) else panic("not in lowest terms")
-  orbit = design.ranked_orbits(request).first_where(found => found.cycle == cycle)
-    else panic("the cycle is missing")
-  fleet = Fleet.of(cycle, satellites)
+  fleet = fleet_of(trip.orbits, trip.days, satellites)
   passes = strips.passes(fleet)
-  strip_angle = (if planet.tracks_move_west() { -tau } else { tau }) / F64(fleet.tracks)
-  crossings = fly(planet, orbit)
+  crossings = trip.crossings(fleet)
   for turn in 0..trip.orbits * satellites {
     (number, satellite) = (turn / satellites, turn % satellites)
     first = crossings[number]
@@ -153,7 +150,7 @@ test "each flown satellite is over its strip on its day, and hands it on as list
     longitude = direction - tau * seconds / (planet.rotation_hours * 3600.0)
 
     (round, pass) = (turn / fleet.tracks, passes[turn % fleet.tracks])
-    expect degrees_apart(longitude, strip_angle * F64(pass.strip)) < 0.003 * F64(trip.days)
+    expect degrees_apart(longitude, strip_longitude(planet, fleet, pass)) < trip.tolerance()
     expect satellite == (pass.satellite(fleet) + round * fleet.handover()) % satellites
 
     // A later round's first strip is crossed just as a day ends, so the flight may be either side.
@@ -248,8 +245,7 @@ fn flown_heights(planet: Planet, orbit: Orbit) -> (F64, F64) {
 
 test "Landsat is listed at 699.58 km, but averages 703.97 and stays above 702.4" {
   request = pictures.all_altitudes(:earth, :swath(185.0), 16)
-  orbit = design.ranked_orbits(request).first_where(found => "{found.cycle}" == "233/16")
-    else panic("it was missed")
+  orbit = orbit_on(cycle_of(233, 16), design.ranked_orbits(request))
   (mean, least) = flown_heights(request.planet, orbit)
   expect [orbit.altitude.to_fixed(2), mean.to_fixed(2), least.to_fixed(1)]
     == ["699.58", "703.97", "702.4"]
@@ -364,8 +360,7 @@ fn made_up(bulge_halvings: Halvings) -> Planted {
 
 fn expect_not_overrated(planted: Planted, camera: Camera) {
   request = planted.request(camera)
-  orbit = design.ranked_orbits(request).first_where(found => found.cycle == planted.cycle())
-    else panic("it was missed")
+  orbit = orbit_on(planted.cycle(), design.ranked_orbits(request))
 
   // From underground, rounding leaves a camera's angle a few nanometers.
   expect orbit.strip_width <= max(flown_width(request, orbit) * (1.0 + 1e-7), 1e-9)

@@ -6,6 +6,7 @@ import ./cameras { Camera }
 import ./coverage
 import ./cycles { Cycle }
 import ./design { Orbit, Request }
+import ./helpers { orbit_on }
 import ./worlds { Planted, World }
 
 // An orbit without its rating.
@@ -207,9 +208,7 @@ test "a made-up planet's orbit covers as much as it says" (
   if planted.is_too_extreme() { return }
   widest = if is_angle { 180.0 } else { planted.planet().radius * pi }
   request = planted.request(camera_of(widest * F64(width) / 100.0, is_angle))
-  listed = design.ranked_orbits(request)
-  orbit = listed.first_where(found => found.cycle == planted.cycle()) else panic("it was missed")
-  expect_true_coverage(request, orbit)
+  expect_true_coverage(request, orbit_on(planted.cycle(), design.ranked_orbits(request)))
 }
 
 // On these orbits, the ground overtakes the place where the pictures meet the equator.
@@ -258,6 +257,5 @@ fn rated_with(request: Request, orbit: Orbit, camera: Camera) -> Orbit {
     highest: orbit.altitude * 1.0001,
   }
 
-  listed = design.ranked_orbits(nearby)
-  listed.first_where(found => found.cycle == orbit.cycle) else panic("the cycle is missing")
+  orbit_on(orbit.cycle, design.ranked_orbits(nearby))
 }

@@ -1,9 +1,6 @@
-import ./cycles { Count, Cycle }
+import ./cycles { Cycle }
+import ./helpers { fleet_of }
 import ./planets { earth }
-
-fn fleet_on(orbits: Count, days: Count, satellites: Satellites) -> Fleet {
-  Fleet.of(Cycle.of(orbits, days) else panic("it's a cycle"), satellites)
-}
 
 test "a cycle with more days than orbits, on a planet that spins backward" {
   backward = Planet { ..earth, rotation_hours: -1.0 }
@@ -20,7 +17,7 @@ test "a cycle with more days than orbits, on a planet that spins backward" {
       Day 5: 3
 
     """
-  expect strip_order(backward, fleet_on(3, 7, 1)) == expected
+  expect strip_order(backward, fleet_of(3, 7, 1)) == expected
 }
 
 test "numbers are padded to the round's widest, even if that day or satellite has no pass" {
@@ -38,8 +35,8 @@ test "numbers are padded to the round's widest, even if that day or satellite ha
     Each new round hands every strip to the satellite that is 2 behind.
 
     """
-  expect strip_order(earth, fleet_on(1, 60, 8)) == expected
-  expect daily_passes(fleet_on(1, 100, 100)).lines()[1..] == ["  Day 1, satellite   1: 1"]
+  expect strip_order(earth, fleet_of(1, 60, 8)) == expected
+  expect daily_passes(fleet_of(1, 100, 100)).lines()[1..] == ["  Day 1, satellite   1: 1"]
 }
 
 fn numbers(text: Str) -> List<Int> { text.words().filter_map(word => word.to_int()) }
