@@ -1,6 +1,5 @@
-import math { pi }
 import ./design { Request }
-import ./pictures { Percent }
+import ./helpers { Percent, camera_of }
 import ./worlds { Planted, World }
 
 // A strip that had been cut down to its band's bound would be just as wide as that.
@@ -16,15 +15,14 @@ fn expect_within_bounds(request: Request) {
 
 // The square makes narrow cameras as likely as wide ones.
 fn camera_for(planet: Planet, width: Percent, is_angle: Bool) -> Camera {
-  widest = if is_angle { 180.0 } else { planet.radius * pi }
-  pictures.camera_of(widest * (F64(width) / 100.0).powi(2), is_angle)
+  camera_of(planet, (F64(width) / 100.0).powi(2), is_angle)
 }
 
 // Each has a few thousand orbits, so that some are near the ends of their bands.
 test "a band's bound never lowers a rating" (world: World, width: Percent, is_angle: Bool) {
   camera = camera_for(world.planet(), width, is_angle)
   max_days = if world is :sluggard { 10 } else { 30 }
-  expect_within_bounds(pictures.all_altitudes(world, camera, max_days))
+  expect_within_bounds(world.all_altitudes(camera, max_days))
 }
 
 test "a band's bound never lowers a rating on a made-up planet, or at the top of the range" (

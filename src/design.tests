@@ -1,7 +1,7 @@
-import ./helpers { cycle_of, orbit_on }
-import ./pictures
+import math { pi }
+import ./helpers { camera_of, cycle_of, orbit_on }
 import ./planets { earth }
-import ./worlds { Planted, World }
+import ./worlds { Planted, World, earth_sized }
 
 const landsat = Request {
   planet: earth,
@@ -36,7 +36,7 @@ test "Landsat's 15 degrees take in what they do from its height at the equator" 
 }
 
 test "an orbit that would cross the equator underground sees nothing" {
-  planted = Planted { ..planted_at((5, 3)), height_exponent: -3, lean: 900 }
+  planted = Planted { ..earth_sized, height_exponent: -3, lean: 900 }
   listed = ranked_orbits(planted.request(each(Camera.swath(1e4), Camera.field_of_view(180.0))))
   expect listed.any(orbit => orbit.cycle == planted.cycle() and orbit.coverage == 0)
 }
@@ -161,17 +161,7 @@ table Limit | inside: (Int, Int) | outside: (Int, Int) {
 }
 
 fn planted_at(exponents: (Int, Int)) -> Planted {
-  (gm_exponent, radius_exponent) = exponents
-  Planted {
-    gm_exponent,
-    radius_exponent,
-    height_exponent: -1,
-    bulge_halvings: 0,
-    lean: 500,
-    orbits: 29,
-    days: 2,
-    is_backward: false,
-  }
+  Planted { ..earth_sized, gm_exponent: exponents.0, radius_exponent: exponents.1 }
 }
 
 test "the limits on a planet's size are where NOTES.md puts them" {
@@ -261,7 +251,7 @@ test "the fewest is found even if the largest fleet allowed has no full orbit" {
 type Depth = Int where 0 <= it <= 200
 type Width = Int where 20 <= it <= 1500
 type Most = Int where 1 <= it <= 20
-type Percent = Int where -100 <= it <= 100
+type SignedPercent = Int where -100 <= it <= 100
 
 test "the fewest is the first size whose list has an orbit that's labeled full" (
   lowest: Kilometers,
@@ -269,7 +259,7 @@ test "the fewest is the first size whose list has an orbit that's labeled full" 
   width: Width,
   max_days: FewDays,
   most: Most,
-  overlap: Percent,
+  overlap: SignedPercent,
 ) {
   request = Request {
     planet: earth,
@@ -300,9 +290,9 @@ test "a size is found on any planet, though its best orbit only just shows the o
   is_angle: Bool,
   satellites: Most,
 ) {
-  widest = if is_angle { 180.0 } else { world.radius }
-  camera = pictures.camera_of(widest * F64(width) / 1000.0, is_angle)
-  request = Request { ..pictures.all_altitudes(world, camera, 1), satellites }
+  most = if is_angle { 1.0 } else { 1.0 / pi }  // A swath goes up to one radius.
+  camera = camera_of(world.planet(), most * F64(width) / 1000.0, is_angle)
+  request = Request { ..world.all_altitudes(camera, 1), satellites }
   best = ranked_orbits(request).max_by(orbit => orbit.overlap()) else panic("it has orbits")
   asked = Request { ..request, min_overlap: overlaps.figure(best.overlap()).to_float() }
   sizes = List.filled_by(satellites, index => index + 1)

@@ -7,11 +7,11 @@ import ./coverage
 import ./cycles { Count, Cycle }
 import ./design { Orbit, Request }
 import ./fleets { Fleet }
-import ./helpers { cycle_of, fleet_of, orbit_on }
-import ./pictures { Percent }
+import ./helpers { Percent, camera_of, cycle_of, fleet_of, orbit_on }
+import ./pictures
 import ./planets { Planet }
 import ./strips { Pass }
-import ./worlds { Planted, World }
+import ./worlds { Planted, World, earth_sized }
 
 type Vector = [F64; 3]
 data State { position: Vector, velocity: Vector }
@@ -244,7 +244,7 @@ fn flown_heights(planet: Planet, orbit: Orbit) -> (F64, F64) {
 }
 
 test "Landsat is listed at 699.58 km, but averages 703.97 and stays above 702.4" {
-  request = pictures.all_altitudes(:earth, :swath(185.0), 16)
+  request = World.earth.all_altitudes(:swath(185.0), 16)
   orbit = orbit_on(cycle_of(233, 16), design.ranked_orbits(request))
   (mean, least) = flown_heights(request.planet, orbit)
   expect [orbit.altitude.to_fixed(2), mean.to_fixed(2), least.to_fixed(1)]
@@ -254,7 +254,7 @@ test "Landsat is listed at 699.58 km, but averages 703.97 and stays above 702.4"
 // The formula is first order, so it's out by a few times J2 of its own size.
 test "the mean height flown differs from the listed altitude as README.md says" {
   world = each(World.all)
-  request = pictures.all_altitudes(world, :swath(100.0), 1)
+  request = world.all_altitudes(:swath(100.0), 1)
   for orbit in design.ranked_orbits(request) {
     swing = world.j2 * world.radius.powi(2) / (world.radius + orbit.altitude)
     expected = orbit.altitude + 0.75 * swing * (1.0 - 3.0 * orbit.tilt.cos().powi(2))
@@ -309,9 +309,8 @@ fn flown_width(request: Request, orbit: Orbit) -> F64 {
 
 // Lists a world's orbits at all altitudes. The sluggard has a hundred that repeat in a day.
 fn survey(world: World, width: Percent, is_angle: Bool) -> Request {
-  widest = if is_angle { 180.0 } else { world.radius * pi }
-  camera = pictures.camera_of(widest * F64(width) / 100.0, is_angle)
-  pictures.all_altitudes(world, camera, if world is :sluggard { 1 } else { 4 })
+  camera = camera_of(world.planet(), F64(width) / 100.0, is_angle)
+  world.all_altitudes(camera, if world is :sluggard { 1 } else { 4 })
 }
 
 // Being underrated by as much as 4 J2 takes a low orbit, and a camera that all but sees the
@@ -344,20 +343,6 @@ test "no orbit's strips are rated wider than they are in flight" (
 type Halvings = Int where 0 <= it <= 4
 type Sixths = Int where 1 <= it <= 5
 
-// A planet of about Earth's size, with an orbit at a ninth of its radius.
-fn made_up(bulge_halvings: Halvings) -> Planted {
-  Planted {
-    gm_exponent: 5,
-    radius_exponent: 3,
-    height_exponent: -1,
-    bulge_halvings,
-    lean: 500,
-    orbits: 1,
-    days: 1,
-    is_backward: false,
-  }
-}
-
 fn expect_not_overrated(planted: Planted, camera: Camera) {
   request = planted.request(camera)
   orbit = orbit_on(planted.cycle(), design.ranked_orbits(request))
@@ -369,13 +354,13 @@ fn expect_not_overrated(planted: Planted, camera: Camera) {
 // The ground keeps up when the tilt's cosine is about as large as the orbits in a day. The width is
 // then the small difference of two large motions, so any error in either is magnified.
 test "no strip is rated wider than it's flown, however nearly the ground keeps up with the pass" (
-  halvings: Halvings,
+  bulge_halvings: Halvings,
   orbits: Sixths,
   width: Percent,
 ) {
   for off in [-4, -2, -1, 0, 1, 2, 3, 4, 6, 8, 12, 16, 24, 32, 48, 64, 96, 128] {
     lean = 1000 * orbits / 6 + off
-    planted = Planted { ..made_up(halvings), lean, orbits, days: 6, is_backward: true }
+    planted = Planted { ..earth_sized, bulge_halvings, lean, orbits, days: 6, is_backward: true }
     expect_not_overrated(planted, :swath(20.0 * F64(width)))
   }
 }
@@ -398,16 +383,24 @@ type HeightExponent = Int where -2 <= it <= 0
 type FewOrbits = Int where 1 <= it <= 12
 
 test "no made-up planet's strips are rated wider than they're flown" (
-  halvings: Halvings,
+  bulge_halvings: Halvings,
   height_exponent: HeightExponent,
   orbits: FewOrbits,
   is_backward: Bool,
   width: Percent,
   is_angle: Bool,
 ) {
-  widest = if is_angle { 180.0 } else { made_up(halvings).planet().radius * pi }
   for lean in [10, 200, 400, 500, 600, 700, 800, 900, 970, 999] {
-    planted = Planted { ..made_up(halvings), height_exponent, lean, orbits, days: 3, is_backward }
-    expect_not_overrated(planted, pictures.camera_of(widest * F64(width) / 100.0, is_angle))
+    planted = Planted {
+      ..earth_sized,
+      bulge_halvings,
+      height_exponent,
+      lean,
+      orbits,
+      days: 3,
+      is_backward,
+    }
+
+    expect_not_overrated(planted, camera_of(planted.planet(), F64(width) / 100.0, is_angle))
   }
 }

@@ -6,7 +6,7 @@ import ./cameras { Camera }
 import ./coverage
 import ./cycles { Cycle }
 import ./design { Orbit, Request }
-import ./helpers { orbit_on }
+import ./helpers { Percent, camera_of, orbit_on }
 import ./worlds { Planted, World }
 
 // An orbit without its rating.
@@ -150,17 +150,6 @@ test "stretches are joined across longitude 0, and overlap counts once" {
   expect share_left_out([Stretch { west: 5.0, east: 12.0 }]) == 0.0
 }
 
-// The range goes past every world's highest orbit that can follow the Sun.
-pub fn all_altitudes(world: World, camera: Camera, max_days: cycles.Count) -> Request {
-  Request {
-    planet: world.planet(),
-    lowest: world.radius / 100.0,
-    highest: world.radius * 100.0,
-    camera,
-    max_days,
-  }
-}
-
 fn Orbit.share(self) -> F64 { F64(@coverage) / F64(coverage.whole) }
 
 // Rounding in the test's own sums leaves slivers of up to this share, which is 4 cm on Earth.
@@ -185,7 +174,7 @@ test "each listed orbit's pictures cover as much of the equator as it says" {
     Camera.field_of_view(180.0),
   )
 
-  request = all_altitudes(world, camera, 2)
+  request = world.all_altitudes(camera, 2)
   for orbit in design.ranked_orbits(request) { expect_true_coverage(request, orbit) }
 }
 
@@ -194,11 +183,9 @@ test "a fleet's pictures together cover as much of the equator as it says" {
   camera =
     each(Camera.swath(world.radius / 20.0), Camera.field_of_view(12.0), Camera.field_of_view(70.0))
   max_days = if world is :sluggard { 1 } else { 2 }
-  request = Request { ..all_altitudes(world, camera, max_days), satellites: each(2, 3, 4) }
+  request = Request { ..world.all_altitudes(camera, max_days), satellites: each(2, 3, 4) }
   for orbit in design.ranked_orbits(request) { expect_true_coverage(request, orbit) }
 }
-
-pub type Percent = Int where 1 <= it <= 100
 
 test "a made-up planet's orbit covers as much as it says" (
   planted: Planted,
@@ -206,14 +193,13 @@ test "a made-up planet's orbit covers as much as it says" (
   is_angle: Bool,
 ) {
   if planted.is_too_extreme() { return }
-  widest = if is_angle { 180.0 } else { planted.planet().radius * pi }
-  request = planted.request(camera_of(widest * F64(width) / 100.0, is_angle))
+  request = planted.request(camera_of(planted.planet(), F64(width) / 100.0, is_angle))
   expect_true_coverage(request, orbit_on(planted.cycle(), design.ranked_orbits(request)))
 }
 
 // On these orbits, the ground overtakes the place where the pictures meet the equator.
 test "an orbit whose pictures double back is ranked by all that they cover" {
-  request = Request { ..all_altitudes(:uranus, :field_of_view(70.0), 5), lowest: 50000.0 }
+  request = Request { ..World.uranus.all_altitudes(:field_of_view(70.0), 5), lowest: 50000.0 }
   listed = design.ranked_orbits(request)
   expect listed.any(orbit => "{orbit.cycle}" == "3/5" and orbit.share().is_near(0.568, 0.001))
   for orbit in listed { expect_true_coverage(request, orbit) }
@@ -222,30 +208,26 @@ test "an orbit whose pictures double back is ranked by all that they cover" {
 // Halves the range of widths until it finds the narrowest camera that's labeled full.
 test "the narrowest camera that's labeled full leaves no gap, and a narrower one does" {
   world = each(World.all)
+  planet = world.planet()
   is_angle = each(false, true)
   satellites = each(1, 2, 6)
-  widest = if is_angle { 180.0 } else { world.radius * pi }
-  request = Request { ..all_altitudes(world, camera_of(widest, is_angle), 4), satellites }
+  request = Request { ..world.all_altitudes(camera_of(planet, 1.0, is_angle), 4), satellites }
   for orbit in design.ranked_orbits(request)[..3] {
     expect orbit.coverage == coverage.whole
 
-    var narrow = 0.0, wide = widest
+    var narrow = 0.0, wide = 1.0
     for _ in 0..45 {
       middle = (narrow + wide) / 2.0
-      rated = rated_with(request, orbit, camera_of(middle, is_angle))
+      rated = rated_with(request, orbit, camera_of(planet, middle, is_angle))
       if coverage.label(rated.coverage) == "full" { wide = middle } else { narrow = middle }
     }
 
-    just_enough = Request { ..request, camera: camera_of(wide, is_angle) }
+    just_enough = Request { ..request, camera: camera_of(planet, wide, is_angle) }
     expect share_covered(just_enough, orbit.circle()) > 1.0 - sliver
 
-    too_narrow = Request { ..request, camera: camera_of(wide * 0.999999, is_angle) }
+    too_narrow = Request { ..request, camera: camera_of(planet, wide * 0.999999, is_angle) }
     expect share_covered(too_narrow, orbit.circle()) < 1.0 - sliver
   }
-}
-
-pub fn camera_of(width: F64, is_angle: Bool) -> Camera {
-  if is_angle { :field_of_view(width) } else { :swath(width) }
 }
 
 // Searches just around the orbit's altitude, to see how it's rated with another camera.

@@ -1,7 +1,7 @@
 // Planets for the tests to share. The real ones' constants are rough, and only serve as inputs.
 import math { tau }
 import ./cameras { Camera }
-import ./cycles { Cycle }
+import ./cycles { Count, Cycle }
 import ./design { Request }
 import ./planets { Bulge, Planet, Positive, Rotation }
 
@@ -18,6 +18,11 @@ pub table World  | gm: Positive | radius: Positive | j2: Bulge  | hours: Rotatio
 
 pub fn World.planet(self) -> Planet {
   Planet { gm: @gm, radius: @radius, j2: @j2, rotation_hours: @hours, year_days: @year }
+}
+
+// The range goes past every world's highest orbit that can follow the Sun.
+pub fn World.all_altitudes(self, camera: Camera, max_days: Count) -> Request {
+  Request { planet: @planet(), lowest: @radius / 100.0, highest: @radius * 100.0, camera, max_days }
 }
 
 // The textbook's way: from Kepler's radius, correct the tilt and the radius in turn. It returns
@@ -58,6 +63,18 @@ pub data Planted {
   orbits: FewOrbits,
   days: FewDays,
   is_backward: Bool,
+}
+
+// A planet of about Earth's size with the largest bulge, and an orbit at a ninth of its radius.
+pub const earth_sized = Planted {
+  gm_exponent: 5,
+  radius_exponent: 3,
+  height_exponent: -1,
+  bulge_halvings: 0,
+  lean: 500,
+  orbits: 29,
+  days: 2,
+  is_backward: false,
 }
 
 pub fn Planted.cycle(self) -> Cycle {
