@@ -3,6 +3,7 @@
 import ./cameras { Camera }
 import ./cycles { Cycle }
 import ./planets { Planet }
+import ./rating
 
 // With this many, the bounds are seldom loose by more than a few satellites in a thousand.
 const band_count = 256
@@ -41,18 +42,18 @@ pub fn holding(bands: [Band], cycle: Cycle) -> Band {
 fn widest_span(planet: Planet, camera: Camera, low: F64, high: F64) -> F64 {
   least_reach = camera.reach(planet.radius, planet.height(low, 0.0))
   latitude = min(
-    cameras.last_latitude(least_reach, planet.tilt(low)),
-    cameras.last_latitude(least_reach, planet.tilt(high)),
+    rating.last_latitude(least_reach, planet.tilt(low)),
+    rating.last_latitude(least_reach, planet.tilt(high)),
   )
   reach = camera.reach(planet.radius, planet.height(high, latitude))
-  steepest = planet.steepest_tilt(low, planet.tilt_allowance(low))
-  flattest = planet.steepest_tilt(high, planet.tilt_allowance(high))
+  steepest = rating.steepest_tilt(planet, low, rating.tilt_allowance(planet, low))
+  flattest = rating.steepest_tilt(planet, high, rating.tilt_allowance(planet, high))
 
   // A ground that follows the pass takes the least from it at the bottom. A steeper pass is over
   // sooner, which is as if the ground turned more slowly still.
   least_turn = planet.ground_turn(planet.pace(low)) * steepest.cos() / flattest.cos()
   max(
-    cameras.equator_span(reach, flattest, least_turn),
-    cameras.equator_span(reach, flattest, planet.ground_turn(planet.pace(high))),
+    rating.equator_span(reach, flattest, least_turn),
+    rating.equator_span(reach, flattest, planet.ground_turn(planet.pace(high))),
   )
 }

@@ -7,6 +7,7 @@ import ./cycles { Count, Cycle, Paces, Satellites }
 import ./fleets { Fleet }
 import ./overlaps
 import ./planets { Planet, Positive }
+import ./rating
 
 pub data Request {
   planet: Planet,
@@ -24,7 +25,7 @@ pub data Orbit {
   altitude: Positive,
   tilt: F64,         // in radians
   swath: F64,        // the picture's width on the ground, at the equator
-  strip_width: F64,  // what a pass takes in along the equator
+  strip_width: F64,  // the least that a pass is sure to take in along the equator
   spacing: F64,      // between the fleet's neighboring tracks, along the equator
   coverage: Coverage,
 }
@@ -341,21 +342,9 @@ fn solve(request: Request, ceiling: F64, bounds: [Band], cycle: Cycle) -> Orbit 
   planet = request.planet
   altitude = planet.altitude_for(cycle.orbits_per_day(), request.lowest, ceiling)
   tilt = planet.tilt(altitude)
-  height = least_height(request, altitude, tilt)
-  reach = request.camera.reach(planet.radius, height)
-  sunken_reach = request.camera.reach(planet.radius, max(height - planet.sag(altitude), 0.0))
-
-  // The room that's left for the planet's finer shape makes up for the sag, on all but the lowest
-  // of flat orbits. So the two aren't added.
-  span = min(
-    sure_span(planet, cycle, altitude, reach, planet.tilt_allowance(altitude)),
-    sure_span(planet, cycle, altitude, sunken_reach, planet.j2_allowance(altitude)),
-  )
-
-  // The band's bound is never the smaller, but that takes trigonometry, so it's only tested. Rating
-  // by both is what proves that a size which the bands rule out has no orbit that will do.
   band = bands.holding(bounds, cycle)
-  half_width = min(planet.radius * span / 2.0, band.half_width)
+  rated = rating.of(planet, request.camera, altitude, tilt, cycle.orbits_per_day(), band.half_width)
+  half_width = rated.half_width
   proof doubles(half_width, band.half_width)
   tracks = Fleet.of(cycle, request.satellites).tracks
   spacing = planet.radius * tau / F64(tracks)
@@ -371,24 +360,11 @@ fn solve(request: Request, ceiling: F64, bounds: [Band], cycle: Cycle) -> Orbit 
     cycle,
     altitude,
     tilt,
-    swath: 2.0 * planet.radius * reach,
+    swath: rated.swath,
     strip_width: half_width + half_width,
     spacing,
     coverage: coverage.of(half_width, spacing),
   }
-}
-
-// The craft sinks as it leaves the equator, so its last picture of that is the narrowest.
-fn least_height(request: Request, altitude: F64, tilt: F64) -> F64 {
-  planet = request.planet
-  at_crossing = request.camera.reach(planet.radius, planet.height(altitude, 0.0))
-  planet.height(altitude, cameras.last_latitude(at_crossing, tilt))
-}
-
-// The longitude that a pass takes in, whatever tilt the orbit needs within the allowance.
-fn sure_span(planet: Planet, cycle: Cycle, altitude: F64, reach: F64, allowance: F64) -> F64 {
-  ground_turns = planet.ground_turns(altitude, cycle.orbits_per_day(), allowance)
-  cameras.sure_span(reach, planet.steepest_tilt(altitude, allowance), ground_turns)
 }
 
 // Wider strips that are closer together meet too, and overlap by no less.

@@ -127,7 +127,8 @@ fn sure_side(request: Request, orbit: Circle, allowance: F64, slip: F64) -> F64 
   max(-max(slow.west, fast.west), min(slow.east, fast.east))
 }
 
-// With the tilt's whole allowance, or with part of it and the sag, whichever covers less.
+// With the tilt's whole allowance, or with part of it and the sag, whichever covers less. The
+// margins are copied from NOTES.md, so that a slip in rating.stet can't change them too.
 pub fn share_covered(request: Request, orbit: Circle) -> F64 {
   distance = request.planet.radius + orbit.altitude
   bulge = request.planet.j2 * (request.planet.radius / distance).powi(2)

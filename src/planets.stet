@@ -53,7 +53,7 @@ fn Planet.mean_motion(self, altitude: F64) -> F64 {
 }
 
 // The size of the bulge's effects, as a share of the mean motion.
-fn Planet.bulge_effect(self, altitude: F64) -> F64 {
+pub fn Planet.bulge_effect(self, altitude: F64) -> F64 {
   1.5 * @j2 * (@radius / (@radius + altitude)).powi(2)
 }
 
@@ -75,46 +75,14 @@ pub fn Planet.can_follow_sun(self, altitude: F64) -> Bool {
   @fastest_drift(altitude) >= @sun_rate()
 }
 
-fn Planet.tilt_cosine(self, altitude: F64) -> F64 { -@sun_rate() / @fastest_drift(altitude) }
+pub fn Planet.tilt_cosine(self, altitude: F64) -> F64 { -@sun_rate() / @fastest_drift(altitude) }
 
 // The inclination that holds the local time, at an altitude that can follow the Sun.
 pub fn Planet.tilt(self, altitude: F64) -> F64 { @tilt_cosine(altitude).acos() }
 
-// To really hold its local time, the orbit may have to be nearer to polar, as if its plane drifted
-// faster by up to this share. Part of that is `j2_allowance`. The rest is for the planet's finer
-// shape, which does about as much on Earth. That moves a nearly flat orbit by degrees, and a steep
-// one by next to nothing.
-pub fn Planet.tilt_allowance(self, altitude: F64) -> F64 {
-  cosine = @tilt_cosine(altitude)
-  5.0 * @bulge_effect(altitude) * cosine * cosine
-}
-
-// The part that's for the higher terms in J2, which `tilt` leaves out. Those in J2 squared take
-// half, and the largest bulges need nearly all of it.
-pub fn Planet.j2_allowance(self, altitude: F64) -> F64 {
-  @tilt_allowance(altitude) * min(0.5 + 8.0 * @bulge_effect(altitude), 1.0)
-}
-
-pub fn Planet.steepest_tilt(self, altitude: F64, allowance: F64) -> F64 {
-  (@tilt_cosine(altitude) / (1.0 + allowance)).acos()
-}
-
 // How many turns the ground makes eastward under the orbit's plane, in one orbit at this pace.
 pub fn Planet.ground_turn(self, pace: F64) -> F64 {
   (if @tracks_move_west() { 1.0 } else { -1.0 }) / pace
-}
-
-// The least and the most that the ground's turn may count for in a pass at the steepest tilt.
-//
-// If the planet spins backward, its ground follows the pass and may cancel nearly all of its width.
-// A flatter pass lasts longer, by up to the tilt's allowance, which is as if the ground turned
-// faster. The terms in J2 squared change its length too, by up to 1.6 times the bulge's effect
-// squared. On any other planet, a longer pass only takes in more.
-pub fn Planet.ground_turns(self, altitude: F64, pace: F64, allowance: F64) -> (F64, F64) {
-  turn = @ground_turn(pace)
-  if @rotation_hours > 0.0 { return (turn, turn) }
-  slip = 2.0 * @bulge_effect(altitude).powi(2)
-  (turn * (1.0 - slip), turn * (1.0 + allowance + slip))
 }
 
 // How far the craft is outside the equator's radius as it passes this latitude, or 0 if it's
@@ -123,13 +91,6 @@ pub fn Planet.height(self, altitude: F64, latitude: F64) -> F64 {
   swing = @j2 * @radius * (@radius / (@radius + altitude))
   lift = 1.0 - 2.5 * @tilt_cosine(altitude).powi(2) - 0.5 * latitude.sin().powi(2)
   max(altitude + swing * lift, 0.0)
-}
-
-// How far below that height the higher terms in J2 may take the craft. They only lift a steep
-// orbit.
-pub fn Planet.sag(self, altitude: F64) -> F64 {
-  size = @j2 * @j2 * @radius * (@radius / (@radius + altitude)).powi(3)
-  size * max(6.0 * @tilt_cosine(altitude).powi(2) - 1.0, 0.0)
 }
 
 // The orbits in a day at that tilt, from one northward crossing to the next. It falls with height.
