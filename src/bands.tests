@@ -1,11 +1,11 @@
-import ./design { Request }
+import ./design
 import ./helpers { Percent, camera_of }
+import ./searches { Request, Search }
 import ./worlds { Planted, World }
 
 // A strip that had been cut down to its band's bound would be just as wide as that.
 fn expect_within_bounds(request: Request) {
-  ceiling = request.planet.ceiling(request.lowest, request.highest) else panic("it has orbits")
-  bands = of(request.planet, request.camera, request.lowest, ceiling)
+  bands = Search.of(request).bands
   expect bands.all(band => band.half_width >= 0.0)
   for orbit in design.ranked_orbits(request) {
     bound = 2.0 * holding(bands, orbit.cycle).half_width

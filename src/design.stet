@@ -1,23 +1,13 @@
 // Turns an analyst's request into the ranked list of the orbits that meet it.
 import math { tau }
 import ./bands { Band }
-import ./cameras { Camera }
 import ./coverage { Coverage }
-import ./cycles { Count, Cycle, Paces, Satellites }
+import ./cycles { Cycle, Satellites }
 import ./fleets { Fleet }
 import ./overlaps
-import ./planets { Planet, Positive }
+import ./planets { Positive }
 import ./rating
-
-pub data Request {
-  planet: Planet,
-  lowest: Positive,   // altitude, in km
-  highest: Positive,  // the same
-  camera: Camera,
-  max_days: Count,  // between the passes over one track
-  satellites: Satellites = 1,
-  min_overlap: F64? = none,  // in km, as the table shows it
-} where lowest <= highest
+import ./searches { Refusal, Request, Search, is_in_range, is_searchable }
 
 // Lengths are in km.
 pub data Orbit {
@@ -32,14 +22,6 @@ pub data Orbit {
 
 // What neighboring strips share along the equator. It's negative for a gap.
 pub fn Orbit.overlap(self) -> F64 { @strip_width - @spacing }
-
-pub table Refusal   | message: Str {
-  no_days           | "this planet keeps one face to the Sun, so it has no days to count"
-  cannot_follow_sun | "the bulge is too weak at these altitudes to hold a local time at any tilt"
-  no_cycle          | "no cycle that short repeats at these altitudes. Allow more days, or a wider range"
-  no_overlap        | "no orbit gives that overlap"
-  too_extreme       | "these numbers are too extreme to compute with. Check their units"
-}
 
 // Lists every orbit that meets the request, best first.
 pub fn ranked_orbits(request: Request) -> List<Orbit> {
@@ -98,9 +80,9 @@ pub fn ranked_orbits(request: Request) -> List<Orbit> {
       and every cycle: Cycle { not is_wanted(request, altitude, cycle) }
   }
 
-  ceiling = ceiling_to_search(request)
-  bounds = bands.of(request.planet, request.camera, request.lowest, ceiling)
-  var orbits = candidates(request, ceiling).map(cycle => solve(request, ceiling, bounds, cycle))
+  search = Search.of(request)
+  spec ceiling = search.ceiling
+  var orbits = search.candidates().map(cycle => solve(search, cycle))
   prove every orbit in orbits { identical(orbit, plain_orbit(request, ceiling, orbit.cycle)) }
   prove every cycle: Cycle {
     is_in_range(request, ceiling, cycle) == any orbit in orbits { orbit.cycle == cycle }
@@ -137,35 +119,34 @@ pub fn fewest_satellites(request: Request) -> Satellites? {
   }
 
   // What's countable for the largest fleet is countable for them all.
-  ceiling = ceiling_to_search(request)
-  bounds = bands.of(request.planet, request.camera, request.lowest, ceiling)
+  search = Search.of(request)
+  spec ceiling = search.ceiling
   for satellites in 1..request.satellites + 1 {
     // Every smaller size has been ruled out.
     invariant every size in 1..satellites {
       every cycle: Cycle { not is_full(request, size, ceiling, cycle) }
     }
 
-    sized = Request { ..request, satellites }
-    if has_orbit_that_will_do(sized, ceiling, bounds) { return satellites }
+    if has_orbit_that_will_do(search.with_satellites(satellites)) { return satellites }
   }
 
   none
 }
 
-fn has_orbit_that_will_do(request: Request, ceiling: F64, bounds: [Band]) -> Bool {
-  proved require request.lowest <= ceiling <= request.highest, request.planet.radius <= 1e100
-  proved require identical(
-    bounds,
-    bands.of(request.planet, request.camera, request.lowest, ceiling),
-  )
-  claim result == any cycle: Cycle { is_full(request, request.satellites, ceiling, cycle) }
+fn has_orbit_that_will_do(search: Search) -> Bool {
+  proved require search.request.planet.radius <= 1e100
+  claim result == any cycle: Cycle {
+    is_full(search.request, search.request.satellites, search.ceiling, cycle)
+  }
 
-  if not bounds.any(band => might_do(request, band)) {
+  request = search.request
+  spec ceiling = search.ceiling
+  if not search.bands.any(band => might_do(request, band)) {
     // An orbit that would do is within some band's bounds, and then that band might do.
     prove every cycle: Cycle { not is_full(request, request.satellites, ceiling, cycle) } by {
       if is_full(request, request.satellites, ceiling, cycle)
           and listed_orbit(request, ceiling, cycle) is some(orbit) {
-        prove every band in bounds { not is_bounded(request, band, orbit) } by {
+        prove every band in search.bands { not is_bounded(request, band, orbit) } by {
           if is_bounded(request, band, orbit) { band_might_do(request, band, orbit) }
         }
       }
@@ -174,8 +155,7 @@ fn has_orbit_that_will_do(request: Request, ceiling: F64, bounds: [Band]) -> Boo
     return false
   }
 
-  candidates(request, ceiling)
-    .any(cycle => will_do(request, solve(request, ceiling, bounds, cycle)))
+  search.candidates().any(cycle => will_do(request, solve(search, cycle)))
 }
 
 // The overlap alone isn't enough, since one of 0 or less lets in orbits with gaps.
@@ -194,21 +174,6 @@ fn might_do(request: Request, band: Band) -> Bool {
 
 fn least_spacing(request: Request, band: Band) -> F64 {
   request.planet.radius * tau / fleets.most_tracks(band.pace, request.max_days, request.satellites)
-}
-
-// The highest altitude to search. It fails if the request can't be searched at all.
-fn ceiling_to_search(request: Request) -> Positive {
-  planet = request.planet
-  if not planet.has_days() { fail Refusal.no_days }
-  if not planet.is_computable(request.lowest) { fail Refusal.too_extreme }
-  ceiling = planet.ceiling(request.lowest, request.highest) else fail Refusal.cannot_follow_sun
-  paces = paces_up_to(request, ceiling)
-  if not paces.is_countable(request.max_days, request.satellites) { fail Refusal.too_extreme }
-  ceiling
-}
-
-fn candidates(request: Request, ceiling: F64) -> List<Cycle> {
-  cycles.candidates(paces_up_to(request, ceiling), request.max_days, request.satellites)
 }
 
 fn keep_overlapping(request: Request, edit orbits: List<Orbit>) {
@@ -236,27 +201,9 @@ fn has_overlap(request: Request, orbit: Orbit) -> Bool {
   overlaps.shows_at_least(orbit.overlap(), least)
 }
 
-// Whether the planet has days, and the numbers up to the ceiling aren't too extreme.
-spec fn is_searchable(request: Request, ceiling: F64) -> Bool {
-  planet = request.planet
-  planet.has_days()
-    and planet.is_computable(request.lowest)
-    and cycles.is_count_sized(planet.pace(request.lowest), request.max_days, request.satellites)
-    and cycles.is_count_sized(planet.pace(ceiling), request.max_days, request.satellites)
-}
-
-// It asks the planet itself, so that it shares no slip with `paces_up_to`.
-spec fn is_in_range(request: Request, ceiling: F64, cycle: Cycle) -> Bool {
-  days = F64(cycle.days)
-  cycles.revisit(cycle.days, request.satellites) <= request.max_days
-    and request.planet.pace(ceiling) * days <= F64(cycle.orbits)
-    and F64(cycle.orbits) <= request.planet.pace(request.lowest) * days
-}
-
 // The cycle's orbit when no overlap is asked for.
 spec fn plain_orbit(request: Request, ceiling: F64, cycle: Cycle) -> Orbit {
-  bounds = bands.of(request.planet, request.camera, request.lowest, ceiling)
-  solve(Request { ..request, min_overlap: none }, ceiling, bounds, cycle)
+  solve(Search.up_to(Request { ..request, min_overlap: none }, ceiling), cycle)
 }
 
 // Whether the orbit's printed overlap, read as a number, is as much as was asked for.
@@ -284,8 +231,7 @@ fn listed_orbit(request: Request, ceiling: F64, cycle: Cycle) -> Orbit? {
   claim (result is not none) == shows_enough(request, plain_orbit(request, ceiling, cycle))
   claim if result is some(orbit) { identical(orbit, plain_orbit(request, ceiling, cycle)) }
 
-  bounds = bands.of(request.planet, request.camera, request.lowest, ceiling)
-  orbit = solve(request, ceiling, bounds, cycle)
+  orbit = solve(Search.up_to(request, ceiling), cycle)
   if has_overlap(request, orbit) { orbit } else { none }
 }
 
@@ -327,22 +273,19 @@ spec fn is_solved(request: Request, ceiling: F64, orbit: Orbit) -> Bool {
     and identical(orbit.tilt, request.planet.tilt(orbit.altitude))
 }
 
-fn paces_up_to(request: Request, ceiling: F64) -> Paces {
-  Paces { slowest: request.planet.pace(ceiling), fastest: request.planet.pace(request.lowest) }
-}
-
 // The cycle's pace has to be one that's flown between the lowest altitude and the ceiling.
-fn solve(request: Request, ceiling: F64, bounds: [Band], cycle: Cycle) -> Orbit {
-  require request.lowest <= ceiling <= request.highest
-  require cycles.revisit(cycle.days, request.satellites) <= request.max_days
-  claim result.cycle == cycle and meets(request, result)
-  claim is_solved(request, ceiling, result) and goes_round_if_full(request, result)
-  claim any band in bounds { is_bounded(request, band, result) }
+fn solve(search: Search, cycle: Cycle) -> Orbit {
+  require cycles.revisit(cycle.days, search.request.satellites) <= search.request.max_days
+  claim result.cycle == cycle and meets(search.request, result)
+  claim is_solved(search.request, search.ceiling, result)
+    and goes_round_if_full(search.request, result)
+  claim any band in search.bands { is_bounded(search.request, band, result) }
 
+  request = search.request
   planet = request.planet
-  altitude = planet.altitude_for(cycle.orbits_per_day(), request.lowest, ceiling)
+  altitude = planet.altitude_for(cycle.orbits_per_day(), request.lowest, search.ceiling)
   tilt = planet.tilt(altitude)
-  band = bands.holding(bounds, cycle)
+  band = bands.holding(search.bands, cycle)
   rated = rating.of(planet, request.camera, altitude, tilt, cycle.orbits_per_day(), band.half_width)
   half_width = rated.half_width
   proof doubles(half_width, band.half_width)

@@ -1,6 +1,7 @@
 import math { pi }
+import ./cameras { Camera }
 import ./helpers { camera_of, cycle_of, orbit_on }
-import ./planets { earth }
+import ./planets { Planet, earth }
 import ./worlds { Planted, World, earth_sized }
 
 const landsat = Request {

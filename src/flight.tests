@@ -5,11 +5,12 @@ import sim
 import ./cameras { Camera }
 import ./coverage
 import ./cycles { Count, Cycle }
-import ./design { Orbit, Request }
+import ./design { Orbit }
 import ./fleets { Fleet }
 import ./helpers { Percent, camera_of, cycle_of, fleet_of, orbit_on }
 import ./pictures
 import ./planets { Planet }
+import ./searches { Request }
 import ./strips { Pass }
 import ./worlds { Planted, World, earth_sized }
 

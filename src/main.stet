@@ -4,10 +4,11 @@ import io
 import system
 import ./cameras { Camera, FieldOfView, PixelAngle }
 import ./cycles { Count, Cycle, Satellites }
-import ./design { Request }
+import ./design
 import ./fleets { Fleet }
 import ./planets { Bulge, Planet, Positive, Rotation, earth }
 import ./report
+import ./searches { Request }
 
 // Designs orbits that cross the equator at a fixed local time and retrace their ground track after
 // a whole number of days. Give the camera's width by --swath or --fov. The planet is Earth unless
@@ -116,7 +117,7 @@ fn main() -> u8 {
   options = cli.read<Options>("orbit") catch e { return cli.report(e) }
   output = answer(options) catch e {
     return match e {
-      design.Refusal(refusal) =>
+      searches.Refusal(refusal) =>
         report_error(if refusal is :too_extreme { 2 } else { 1 }, refusal.message)
       NotFound(missing) => report_error(1, "{missing.cycle} isn't among the orbits found")
       NoFleet(limit) =>

@@ -5,8 +5,9 @@ import math { pi, tau }
 import ./cameras { Camera }
 import ./coverage
 import ./cycles { Cycle }
-import ./design { Orbit, Request }
+import ./design { Orbit }
 import ./helpers { Percent, camera_of, orbit_on }
+import ./searches { Request }
 import ./worlds { Planted, World }
 
 // An orbit without its rating.

@@ -2,10 +2,11 @@
 import unicode
 import ./coverage
 import ./cycles { Satellites }
-import ./design { Orbit, Request }
+import ./design { Orbit }
 import ./fleets { Fleet }
 import ./overlaps
 import ./planets { Planet }
+import ./searches { Request }
 import ./strips { Pass }
 
 const strips_per_row = 16

@@ -2,8 +2,8 @@
 import math { tau }
 import ./cameras { Camera }
 import ./cycles { Count, Cycle }
-import ./design { Request }
 import ./planets { Bulge, Planet, Positive, Rotation }
+import ./searches { Request }
 
 // Uranus spins backward, and has orbits that take longer than its day. The sluggard spins forward
 // but more slowly than it goes round the Sun, so its tracks move east too.

@@ -1,8 +1,9 @@
 // The coverage and the label of orbits that are easily overrated.
 import server/scenarios { CommandResult, run_command }
-import ../design { Request }
+import ../design
 import ../main { mars, refused, uranus, with_tool }
 import ../planets { earth }
+import ../searches { Request }
 
 test "a gap of a few meters is shown as a gap" with scenarios {
   with_tool(() => {

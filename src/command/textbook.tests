@@ -2,9 +2,9 @@
 import math { tau }
 import server/scenarios { run_command }
 import ../cycles { Count, Cycle }
-import ../design { Request }
 import ../main { with_tool }
 import ../pictures
+import ../searches { Request }
 import ../worlds { World }
 import ./rows { Row, number, table_rows }
 
