@@ -2,7 +2,7 @@
 import math { tau }
 import ./bands { Band }
 import ./coverage { Coverage }
-import ./cycles { Cycle, Satellites }
+import ./cycles { Cycle }
 import ./fleets { Fleet }
 import ./overlaps
 import ./planets { Positive }
@@ -100,82 +100,6 @@ pub fn ranked_orbits(request: Request) -> List<Orbit> {
   orbits
 }
 
-// Finds the smallest fleet, up to the request's own, that has full coverage on some orbit that
-// would be listed. It goes through every size, since a larger fleet may share more tracks and
-// cover less.
-pub fn fewest_satellites(request: Request) -> Satellites? {
-  spec top = request.planet.ceiling(request.lowest, request.highest)
-  claim succeeds == (top is some(altitude) and is_searchable(request, altitude))
-  claim never fails :no_cycle
-  claim never fails :no_overlap
-  claim if succeeds and result is some(fewest) and top is some(altitude) {
-    fewest <= request.satellites and any cycle: Cycle { is_full(request, fewest, altitude, cycle) }
-  }
-
-  claim if succeeds and top is some(altitude) {
-    every size in 1..(result else request.satellites + 1) {
-      every cycle: Cycle { not is_full(request, size, altitude, cycle) }
-    }
-  }
-
-  // What's countable for the largest fleet is countable for them all.
-  search = Search.of(request)
-  spec ceiling = search.ceiling
-  for satellites in 1..request.satellites + 1 {
-    // Every smaller size has been ruled out.
-    invariant every size in 1..satellites {
-      every cycle: Cycle { not is_full(request, size, ceiling, cycle) }
-    }
-
-    if has_orbit_that_will_do(search.with_satellites(satellites)) { return satellites }
-  }
-
-  none
-}
-
-fn has_orbit_that_will_do(search: Search) -> Bool {
-  proved require search.request.planet.radius <= 1e100
-  claim result == any cycle: Cycle {
-    is_full(search.request, search.request.satellites, search.ceiling, cycle)
-  }
-
-  request = search.request
-  spec ceiling = search.ceiling
-  if not search.bands.any(band => might_do(request, band)) {
-    // An orbit that would do is within some band's bounds, and then that band might do.
-    prove every cycle: Cycle { not is_full(request, request.satellites, ceiling, cycle) } by {
-      if is_full(request, request.satellites, ceiling, cycle)
-          and listed_orbit(request, ceiling, cycle) is some(orbit) {
-        prove every band in search.bands { not is_bounded(request, band, orbit) } by {
-          if is_bounded(request, band, orbit) { band_might_do(request, band, orbit) }
-        }
-      }
-    }
-
-    return false
-  }
-
-  search.candidates().any(cycle => will_do(request, solve(search, cycle)))
-}
-
-// The overlap alone isn't enough, since one of 0 or less lets in orbits with gaps.
-fn will_do(request: Request, orbit: Orbit) -> Bool {
-  orbit.coverage == coverage.whole and has_overlap(request, orbit)
-}
-
-// Whether the band's widest strips would do, on the most tracks that the fleet could fly there.
-fn might_do(request: Request, band: Band) -> Bool {
-  width = band.half_width + band.half_width
-  spacing = least_spacing(request, band)
-  if not (width >= spacing) { return false }
-  least = request.min_overlap else return true
-  width - spacing >= overlaps.needed_to_show(least)
-}
-
-fn least_spacing(request: Request, band: Band) -> F64 {
-  request.planet.radius * tau / fleets.most_tracks(band.pace, request.max_days, request.satellites)
-}
-
 fn keep_overlapping(request: Request, edit orbits: List<Orbit>) {
   claim every orbit in orbits {
     shows_enough(request, orbit) and any before in old orbits { identical(before, orbit) }
@@ -194,7 +118,7 @@ fn keep_overlapping(request: Request, edit orbits: List<Orbit>) {
   orbits.retain(orbit => has_overlap(request, orbit))
 }
 
-fn has_overlap(request: Request, orbit: Orbit) -> Bool {
+pub fn has_overlap(request: Request, orbit: Orbit) -> Bool {
   claim result == shows_enough(request, orbit)
 
   least = request.min_overlap else return true
@@ -202,12 +126,12 @@ fn has_overlap(request: Request, orbit: Orbit) -> Bool {
 }
 
 // The cycle's orbit when no overlap is asked for.
-spec fn plain_orbit(request: Request, ceiling: F64, cycle: Cycle) -> Orbit {
+pub spec fn plain_orbit(request: Request, ceiling: F64, cycle: Cycle) -> Orbit {
   solve(Search.up_to(Request { ..request, min_overlap: none }, ceiling), cycle)
 }
 
 // Whether the orbit's printed overlap, read as a number, is as much as was asked for.
-spec fn shows_enough(request: Request, orbit: Orbit) -> Bool {
+pub spec fn shows_enough(request: Request, orbit: Orbit) -> Bool {
   least = request.min_overlap else return true
   overlaps.figure(orbit.strip_width - orbit.spacing).to_float() is some(shown) and shown >= least
 }
@@ -217,32 +141,12 @@ spec fn is_wanted(request: Request, ceiling: F64, cycle: Cycle) -> Bool {
     and shows_enough(request, plain_orbit(request, ceiling, cycle))
 }
 
-// Whether a fleet of this size has the cycle in its list, with full coverage.
-spec fn is_full(request: Request, satellites: Satellites, ceiling: F64, cycle: Cycle) -> Bool {
-  sized = Request { ..request, satellites }
-  is_in_range(sized, ceiling, cycle)
-    and listed_orbit(sized, ceiling, cycle) is some(orbit)
-    and coverage.label(orbit.coverage) == "full"
-}
-
-// The cycle's orbit, if it shows the overlap. This is for claims about sizes that are never solved
-// for. To a proof it's also none if solving would panic, and then there'd be no list to have it.
-fn listed_orbit(request: Request, ceiling: F64, cycle: Cycle) -> Orbit? {
-  claim (result is not none) == shows_enough(request, plain_orbit(request, ceiling, cycle))
-  claim if result is some(orbit) { identical(orbit, plain_orbit(request, ceiling, cycle)) }
-
-  orbit = solve(Search.up_to(request, ceiling), cycle)
-  if has_overlap(request, orbit) { orbit } else { none }
-}
-
-// The band's bounds hold for the orbit, if its strips meet.
-spec fn is_bounded(request: Request, band: Band, orbit: Orbit) -> Bool {
-  if request.planet.radius <= 1e100 and orbit.strip_width >= orbit.spacing {
-    orbit.strip_width <= band.half_width + band.half_width
-      and 0.0 <= least_spacing(request, band) <= orbit.spacing <= 1e101
-  } else {
-    true
-  }
+// The orbit is no faster than the band, its strips are no wider, and its tracks are evenly spaced.
+pub spec fn is_in_band(request: Request, band: Band, orbit: Orbit) -> Bool {
+  tracks = Fleet.of(orbit.cycle, request.satellites).tracks
+  orbit.cycle.orbits_per_day() <= band.pace
+    and (not (orbit.strip_width >= 0.0) or orbit.strip_width <= band.half_width + band.half_width)
+    and identical(orbit.spacing, request.planet.radius * tau / F64(tracks))
 }
 
 spec fn meets(request: Request, orbit: Orbit) -> Bool {
@@ -274,12 +178,12 @@ spec fn is_solved(request: Request, ceiling: F64, orbit: Orbit) -> Bool {
 }
 
 // The cycle's pace has to be one that's flown between the lowest altitude and the ceiling.
-fn solve(search: Search, cycle: Cycle) -> Orbit {
+pub fn solve(search: Search, cycle: Cycle) -> Orbit {
   require cycles.revisit(cycle.days, search.request.satellites) <= search.request.max_days
   claim result.cycle == cycle and meets(search.request, result)
   claim is_solved(search.request, search.ceiling, result)
     and goes_round_if_full(search.request, result)
-  claim any band in search.bands { is_bounded(search.request, band, result) }
+  claim any band in search.bands { is_in_band(search.request, band, result) }
 
   request = search.request
   planet = request.planet
@@ -292,12 +196,6 @@ fn solve(search: Search, cycle: Cycle) -> Orbit {
   tracks = Fleet.of(cycle, request.satellites).tracks
   spacing = planet.radius * tau / F64(tracks)
   proof tracks_go_round(planet.radius, tracks, half_width + half_width)
-  proof fleets.has_at_most(cycle, request.satellites, request.max_days, band.pace)
-  proof more_tracks_are_closer(
-    planet.radius,
-    tracks,
-    fleets.most_tracks(band.pace, request.max_days, request.satellites),
-  )
 
   Orbit {
     cycle,
@@ -307,40 +205,6 @@ fn solve(search: Search, cycle: Cycle) -> Orbit {
     strip_width: half_width + half_width,
     spacing,
     coverage: coverage.of(half_width, spacing),
-  }
-}
-
-// Wider strips that are closer together meet too, and overlap by no less.
-proof fn band_might_do(request: Request, band: Band, orbit: Orbit) {
-  require is_bounded(request, band, orbit), orbit.strip_width >= orbit.spacing
-  require request.planet.radius <= 1e100
-  require request.min_overlap is none
-    or request.min_overlap is some(least) and orbit.overlap() >= overlaps.needed_to_show(least)
-  claim might_do(request, band)
-
-  width = band.half_width + band.half_width
-  prove orbit.strip_width - orbit.spacing <= width - orbit.spacing
-  prove width - orbit.spacing <= width - least_spacing(request, band)
-}
-
-proof fn doubles(half: F64, most: F64) {
-  claim if half <= most and half + half >= 0.0 { half + half <= most + most }
-
-  if half <= most and half + half >= 0.0 { prove half + half <= half + most }
-}
-
-proof fn more_tracks_are_closer(radius: Positive, tracks: fleets.Tracks, most: F64) {
-  require F64(tracks) <= most
-  claim if radius <= 1e100 {
-    0.0 <= radius * tau / most <= radius * tau / F64(tracks) <= 1e101
-  }
-
-  prove F64(tracks) >= 1.0
-
-  if radius <= 1e100 {
-    prove 0.0 <= radius * tau
-    prove radius * tau <= 1e100 * tau
-    prove radius * tau / F64(tracks) <= radius * tau / 1.0
   }
 }
 
@@ -367,4 +231,10 @@ spec fn is_ranked(orbits: [Orbit]) -> Bool {
 spec fn beats(one: Orbit, other: Orbit) -> Bool {
   one.coverage > other.coverage
     or (one.coverage == other.coverage and one.altitude < other.altitude)
+}
+
+proof fn doubles(half: F64, most: F64) {
+  claim if half <= most and half + half >= 0.0 { half + half <= most + most }
+
+  if half <= most and half + half >= 0.0 { prove half + half <= half + most }
 }

@@ -1,16 +1,8 @@
-import math { pi }
 import ./cameras { Camera }
-import ./helpers { camera_of, cycle_of, orbit_on }
+import ./cycles { Satellites }
+import ./helpers { FewDays, Kilometers, cycle_of, orbit_on }
 import ./planets { Planet, earth }
-import ./worlds { Planted, World, earth_sized }
-
-const landsat = Request {
-  planet: earth,
-  lowest: 600.0,
-  highest: 800.0,
-  camera: :swath(185.0),
-  max_days: 16,
-}
+import ./worlds { Planted, World, earth_sized, landsat }
 
 fn names(request: Request) -> List<Text> { ranked_orbits(request).map(orbit => "{orbit.cycle}") }
 
@@ -67,9 +59,6 @@ test "a request that nothing meets is refused with the reason" {
   absurd = Planet { ..earth, gm: each(1e90, 1e308) }
   expect ranked_orbits(Request { ..landsat, planet: absurd }) fails :too_extreme
 }
-
-type Kilometers = Int where 100 <= it <= 6500
-type FewDays = Int where 1 <= it <= 6
 
 test "the list has just the orbits that a textbook search finds" (
   one: Kilometers,
@@ -234,73 +223,6 @@ test "a track that two satellites share counts once" {
   expect coverage.percent(orbit.coverage) == "72.9%"
 }
 
-fn has_full_orbit(request: Request) -> Bool {
-  listed = ranked_orbits(request) catch e {
-    expect e is :no_cycle | :no_overlap
-    []
-  }
-
-  listed.any(orbit => coverage.label(orbit.coverage) == "full")
-}
-
-test "the fewest is found even if the largest fleet allowed has no full orbit" {
-  request = Request { ..landsat, lowest: 505.0, highest: 510.0, camera: :swath(300.0), max_days: 1 }
-  expect not has_full_orbit(Request { ..request, satellites: 16 })
-  expect fewest_satellites(Request { ..request, satellites: 16 }) == 11
-}
-
-type Depth = Int where 0 <= it <= 200
-type Width = Int where 20 <= it <= 1500
-type Most = Int where 1 <= it <= 20
-type SignedPercent = Int where -100 <= it <= 100
-
-test "the fewest is the first size whose list has an orbit that's labeled full" (
-  lowest: Kilometers,
-  depth: Depth,
-  width: Width,
-  max_days: FewDays,
-  most: Most,
-  overlap: SignedPercent,
-) {
-  request = Request {
-    planet: earth,
-    lowest: F64(lowest),
-    highest: F64(lowest + depth),
-    camera: :swath(F64(width)),
-    max_days,
-    satellites: most,
-    min_overlap: each(none, F64(width * overlap) / 100.0),
-  }
-
-  if not earth.can_follow_sun(request.lowest) {
-    expect fewest_satellites(request) fails :cannot_follow_sun
-    return
-  }
-
-  sizes = List.filled_by(most, index => index + 1)
-  first = sizes.find_where(satellites => has_full_orbit(Request { ..request, satellites }))
-  expect fewest_satellites(request) == first.map(index => index + 1)
-}
-
-type Thousandths = Int where 1 <= it <= 1000
-
-// That's where a bound that was a little too tight would pass over the fewest.
-test "a size is found on any planet, though its best orbit only just shows the overlap" (
-  world: World,
-  width: Thousandths,
-  is_angle: Bool,
-  satellites: Most,
-) {
-  most = if is_angle { 1.0 } else { 1.0 / pi }  // A swath goes up to one radius.
-  camera = camera_of(world.planet(), most * F64(width) / 1000.0, is_angle)
-  request = Request { ..world.all_altitudes(camera, 1), satellites }
-  best = ranked_orbits(request).max_by(orbit => orbit.overlap()) else panic("it has orbits")
-  asked = Request { ..request, min_overlap: overlaps.figure(best.overlap()).to_float() }
-  sizes = List.filled_by(satellites, index => index + 1)
-  first = sizes.find_where(size => has_full_orbit(Request { ..asked, satellites: size }))
-  expect fewest_satellites(asked) == first.map(index => index + 1)
-}
-
 test "an overlap that no orbit gives is refused, unless no cycle fits at all" {
   request = Request { ..landsat, min_overlap: 185.0 }
   expect ranked_orbits(request) fails :no_overlap
@@ -313,24 +235,4 @@ test "the orbits that have the overlap keep their order and their figures" {
   expect ranked_orbits(Request { ..request, min_overlap: 93.9 }) == [best]
   expect ranked_orbits(Request { ..request, min_overlap: -104.8 }) == [best, second, third]
   expect ranked_orbits(Request { ..request, min_overlap: -1e308 }) == [best, second, third, last]
-}
-
-// A pair on 57/4 has 12.4 km to spare. A lone satellite on 43/3 leaves gaps.
-test "the fewest has the overlap, and full coverage even if the overlap allows gaps" {
-  request = Request {
-    planet: earth,
-    lowest: 750.0,
-    highest: 820.0,
-    camera: :swath(700.0),
-    max_days: 2,
-    satellites: 10,
-  }
-
-  expect fewest_satellites(Request { ..request, min_overlap: 12.4 }) == 2
-  expect fewest_satellites(Request { ..request, min_overlap: 12.41 }) == 4
-  expect fewest_satellites(Request { ..request, min_overlap: 720.0 }) is none
-
-  lenient = Request { ..request, max_days: 3, min_overlap: -1000.0 }
-  expect ranked_orbits(Request { ..lenient, satellites: 1 }).size == 1
-  expect fewest_satellites(lenient) == 2
 }

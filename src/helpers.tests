@@ -7,6 +7,8 @@ import ./fleets { Fleet }
 import ./planets { Planet }
 
 pub type Percent = Int where 1 <= it <= 100
+pub type Kilometers = Int where 100 <= it <= 6500
+pub type FewDays = Int where 1 <= it <= 6
 
 pub fn cycle_of(orbits: Count, days: Count) -> Cycle {
   Cycle.of(orbits, days) else panic("not in lowest terms")

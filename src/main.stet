@@ -9,6 +9,7 @@ import ./fleets { Fleet }
 import ./planets { Bulge, Planet, Positive, Rotation, earth }
 import ./report
 import ./searches { Request }
+import ./sizing
 
 // Designs orbits that cross the equator at a fixed local time and retrace their ground track after
 // a whole number of days. Give the camera's width by --swath or --fov. The planet is Earth unless
@@ -85,7 +86,7 @@ type NoFleet { most: Satellites }
 fn answer(options: Options) -> Text {
   request = options.request()
   most = options.max_satellites else return plan(options, request)
-  fewest = design.fewest_satellites(Request { ..request, satellites: most })
+  fewest = sizing.fewest_satellites(Request { ..request, satellites: most })
     else fail NoFleet { most }
   report.fewest_line(fewest) + plan(options, Request { ..request, satellites: fewest })
 }

@@ -54,6 +54,12 @@ pub fn Search.with_satellites(self, satellites: Satellites) -> Search {
 }
 
 pub fn Search.candidates(self) -> List<Cycle> {
+  claim result.all_distinct(cycle => cycle)
+  claim every cycle in result { is_in_range(@request, @ceiling, cycle) }
+  claim every cycle: Cycle {
+    if is_in_range(@request, @ceiling, cycle) { result.has(cycle) }
+  }
+
   cycles.candidates(paces_up_to(@request, @ceiling), @request.max_days, @request.satellites)
 }
 

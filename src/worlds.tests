@@ -2,8 +2,17 @@
 import math { tau }
 import ./cameras { Camera }
 import ./cycles { Count, Cycle }
+import ./helpers { FewDays }
 import ./planets { Bulge, Planet, Positive, Rotation }
 import ./searches { Request }
+
+pub const landsat = Request {
+  planet: planets.earth,
+  lowest: 600.0,
+  highest: 800.0,
+  camera: :swath(185.0),
+  max_days: 16,
+}
 
 // Uranus spins backward, and has orbits that take longer than its day. The sluggard spins forward
 // but more slowly than it goes round the Sun, so its tracks move east too.
@@ -50,7 +59,6 @@ type HeightExponent = Int where -6 <= it <= 2
 type Halvings = Int where 0 <= it <= 60
 type Thousandths = Int where 1 <= it <= 999
 type FewOrbits = Int where 1 <= it <= 60
-type FewDays = Int where 1 <= it <= 6
 
 // A planet of any size that's made up to suit one orbit, so that a search always has one to find.
 // It's worked out backward from the textbook's drift rates, and calls nothing of the program's.
