@@ -1,5 +1,5 @@
-import ./design
 import ./helpers { Percent, camera_of }
+import ./listing
 import ./searches { Request, Search }
 import ./worlds { Planted, World }
 
@@ -7,7 +7,7 @@ import ./worlds { Planted, World }
 fn expect_within_bounds(request: Request) {
   bands = Search.of(request).bands
   expect bands.all(band => band.half_width >= 0.0)
-  for orbit in design.ranked_orbits(request) {
+  for orbit in listing.ranked_orbits(request) {
     bound = 2.0 * holding(bands, orbit.cycle).half_width
     expect orbit.strip_width < bound or bound == 0.0 and orbit.swath == 0.0
   }

@@ -8,6 +8,7 @@ import ./cycles { Count, Cycle }
 import ./design { Orbit }
 import ./fleets { Fleet }
 import ./helpers { Percent, camera_of, cycle_of, fleet_of, orbit_on }
+import ./listing
 import ./pictures
 import ./planets { Planet }
 import ./searches { Request }
@@ -102,7 +103,7 @@ fn Trip.crossings(self, fleet: Fleet) -> List<Crossing> {
     satellites: fleet.satellites,
   }
 
-  fly(request.planet, orbit_on(fleet.cycle, design.ranked_orbits(request)))
+  fly(request.planet, orbit_on(fleet.cycle, listing.ranked_orbits(request)))
 }
 
 // In degrees. The design leaves out terms in J2 squared, which are about a thousandth of the
@@ -246,7 +247,7 @@ fn flown_heights(planet: Planet, orbit: Orbit) -> (F64, F64) {
 
 test "Landsat is listed at 699.58 km, but averages 703.97 and stays above 702.4" {
   request = World.earth.all_altitudes(:swath(185.0), 16)
-  orbit = orbit_on(cycle_of(233, 16), design.ranked_orbits(request))
+  orbit = orbit_on(cycle_of(233, 16), listing.ranked_orbits(request))
   (mean, least) = flown_heights(request.planet, orbit)
   expect [orbit.altitude.to_fixed(2), mean.to_fixed(2), least.to_fixed(1)]
     == ["699.58", "703.97", "702.4"]
@@ -256,7 +257,7 @@ test "Landsat is listed at 699.58 km, but averages 703.97 and stays above 702.4"
 test "the mean height flown differs from the listed altitude as README.md says" {
   world = each(World.all)
   request = world.all_altitudes(:swath(100.0), 1)
-  for orbit in design.ranked_orbits(request) {
+  for orbit in listing.ranked_orbits(request) {
     swing = world.j2 * world.radius.powi(2) / (world.radius + orbit.altitude)
     expected = orbit.altitude + 0.75 * swing * (1.0 - 3.0 * orbit.tilt.cos().powi(2))
     expect flown_heights(request.planet, orbit).0.is_near(expected, 3.0 * world.j2 * swing)
@@ -322,7 +323,7 @@ test "a steep orbit's strips are rated at the width that they have in flight, or
   is_angle: Bool,
 ) {
   request = survey(world, width, is_angle)
-  steep = design.ranked_orbits(request).filter(orbit => orbit.tilt.to_degrees() <= 110.0)
+  steep = listing.ranked_orbits(request).filter(orbit => orbit.tilt.to_degrees() <= 110.0)
   orbit = steep[Sim.below(steep.size)]
   share = orbit.strip_width / flown_width(request, orbit)
   expect 1.0 - 4.0 * world.j2 < share < 1.0 + 1e-7
@@ -335,7 +336,7 @@ test "no orbit's strips are rated wider than they are in flight" (
   is_angle: Bool,
 ) {
   request = survey(world, width, is_angle)
-  listed = design.ranked_orbits(request).sorted_by(orbit => -orbit.tilt)
+  listed = listing.ranked_orbits(request).sorted_by(orbit => -orbit.tilt)
   for at in [0, 1, 2, Sim.below(listed.size)] {
     expect 0.5 < listed[at].strip_width / flown_width(request, listed[at]) < 1.0 + 1e-7
   }
@@ -346,7 +347,7 @@ type Sixths = Int where 1 <= it <= 5
 
 fn expect_not_overrated(planted: Planted, camera: Camera) {
   request = planted.request(camera)
-  orbit = orbit_on(planted.cycle(), design.ranked_orbits(request))
+  orbit = orbit_on(planted.cycle(), listing.ranked_orbits(request))
 
   // From underground, rounding leaves a camera's angle a few nanometers.
   expect orbit.strip_width <= max(flown_width(request, orbit) * (1.0 + 1e-7), 1e-9)
@@ -375,7 +376,7 @@ test "a low, flat orbit that flies lower than first order says isn't labeled ful
     max_days: 2,
   }
 
-  [orbit] = design.ranked_orbits(request) else panic("only 21/2 fits")
+  [orbit] = listing.ranked_orbits(request) else panic("only 21/2 fits")
   expect flown_width(request, orbit) < orbit.spacing
   expect coverage.label(orbit.coverage) == "gaps"
 }

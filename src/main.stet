@@ -4,8 +4,8 @@ import io
 import system
 import ./cameras { Camera, FieldOfView, PixelAngle }
 import ./cycles { Count, Cycle, Satellites }
-import ./design
 import ./fleets { Fleet }
+import ./listing
 import ./planets { Bulge, Planet, Positive, Rotation, earth }
 import ./report
 import ./searches { Request }
@@ -92,7 +92,7 @@ fn answer(options: Options) -> Text {
 }
 
 fn plan(options: Options, request: Request) -> Text {
-  orbits = design.ranked_orbits(request)
+  orbits = listing.ranked_orbits(request)
   cycle = options.cycle else orbits[0].cycle
   if not orbits.any(orbit => orbit.cycle == cycle) { fail NotFound { cycle } }
   shown = orbits.first_items(options.top else orbits.size)

@@ -7,6 +7,7 @@ import ./coverage
 import ./cycles { Cycle }
 import ./design { Orbit }
 import ./helpers { Percent, camera_of, orbit_on }
+import ./listing
 import ./searches { Request }
 import ./worlds { Planted, World }
 
@@ -177,7 +178,7 @@ test "each listed orbit's pictures cover as much of the equator as it says" {
   )
 
   request = world.all_altitudes(camera, 2)
-  for orbit in design.ranked_orbits(request) { expect_true_coverage(request, orbit) }
+  for orbit in listing.ranked_orbits(request) { expect_true_coverage(request, orbit) }
 }
 
 test "a fleet's pictures together cover as much of the equator as it says" {
@@ -186,7 +187,7 @@ test "a fleet's pictures together cover as much of the equator as it says" {
     each(Camera.swath(world.radius / 20.0), Camera.field_of_view(12.0), Camera.field_of_view(70.0))
   max_days = if world is :sluggard { 1 } else { 2 }
   request = Request { ..world.all_altitudes(camera, max_days), satellites: each(2, 3, 4) }
-  for orbit in design.ranked_orbits(request) { expect_true_coverage(request, orbit) }
+  for orbit in listing.ranked_orbits(request) { expect_true_coverage(request, orbit) }
 }
 
 test "a made-up planet's orbit covers as much as it says" (
@@ -196,13 +197,13 @@ test "a made-up planet's orbit covers as much as it says" (
 ) {
   if planted.is_too_extreme() { return }
   request = planted.request(camera_of(planted.planet(), F64(width) / 100.0, is_angle))
-  expect_true_coverage(request, orbit_on(planted.cycle(), design.ranked_orbits(request)))
+  expect_true_coverage(request, orbit_on(planted.cycle(), listing.ranked_orbits(request)))
 }
 
 // On these orbits, the ground overtakes the place where the pictures meet the equator.
 test "an orbit whose pictures double back is ranked by all that they cover" {
   request = Request { ..World.uranus.all_altitudes(:field_of_view(70.0), 5), lowest: 50000.0 }
-  listed = design.ranked_orbits(request)
+  listed = listing.ranked_orbits(request)
   expect listed.any(orbit => "{orbit.cycle}" == "3/5" and orbit.share().is_near(0.568, 0.001))
   for orbit in listed { expect_true_coverage(request, orbit) }
 }
@@ -214,7 +215,7 @@ test "the narrowest camera that's labeled full leaves no gap, and a narrower one
   is_angle = each(false, true)
   satellites = each(1, 2, 6)
   request = Request { ..world.all_altitudes(camera_of(planet, 1.0, is_angle), 4), satellites }
-  for orbit in design.ranked_orbits(request)[..3] {
+  for orbit in listing.ranked_orbits(request)[..3] {
     expect orbit.coverage == coverage.whole
 
     var narrow = 0.0, wide = 1.0
@@ -241,5 +242,5 @@ fn rated_with(request: Request, orbit: Orbit, camera: Camera) -> Orbit {
     highest: orbit.altitude * 1.0001,
   }
 
-  orbit_on(orbit.cycle, design.ranked_orbits(nearby))
+  orbit_on(orbit.cycle, listing.ranked_orbits(nearby))
 }

@@ -71,6 +71,8 @@ fn bands_up_to(request: Request, ceiling: F64) -> List<Band> {
   bands.of(request.planet, request.camera, request.lowest, ceiling)
 }
 
+// The rest of this file is for the claims, and never runs.
+
 // Whether the planet has days, and the numbers up to the ceiling aren't too extreme.
 pub spec fn is_searchable(request: Request, ceiling: F64) -> Bool {
   planet = request.planet

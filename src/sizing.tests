@@ -1,6 +1,6 @@
 import math { pi }
-import ./design { ranked_orbits }
 import ./helpers { FewDays, Kilometers, camera_of }
+import ./listing { ranked_orbits }
 import ./planets { earth }
 import ./worlds { World, landsat }
 

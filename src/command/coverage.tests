@@ -1,6 +1,6 @@
 // The coverage and the label of orbits that are easily overrated.
 import server/scenarios { CommandResult, run_command }
-import ../design
+import ../listing
 import ../main { mars, refused, uranus, with_tool }
 import ../planets { earth }
 import ../searches { Request }
@@ -27,7 +27,7 @@ test "the thinnest gap that there can be is printed as a gap" with scenarios {
       max_days: 16,
     }
 
-    orbit = design.ranked_orbits(request)[0]
+    orbit = listing.ranked_orbits(request)[0]
     if orbit.strip_width < orbit.spacing { narrow = middle } else { wide = middle }
   }
 

@@ -1,7 +1,8 @@
 import ./cameras { Camera }
+import ./coverage
 import ./cycles { Satellites }
 import ./helpers { FewDays, Kilometers, cycle_of, orbit_on }
-import ./planets { Planet, earth }
+import ./planets { Planet, Positive, earth }
 import ./worlds { Planted, World, earth_sized, landsat }
 
 fn names(request: Request) -> List<Text> { ranked_orbits(request).map(orbit => "{orbit.cycle}") }
