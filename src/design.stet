@@ -40,7 +40,7 @@ pub fn solve(search: Search, cycle: Cycle) -> Orbit {
   band = bands.holding(search.bands, cycle)
   rated = rating.of(planet, request.camera, altitude, tilt, cycle.orbits_per_day(), band.half_width)
   half_width = rated.half_width
-  proof doubles(half_width, band.half_width)
+  proof doubling_keeps_order(half_width, band.half_width)
   tracks = Fleet.of(cycle, request.satellites).tracks
   spacing = planet.radius * tau / F64(tracks)
   proof tracks_go_round(planet.radius, tracks, half_width + half_width)

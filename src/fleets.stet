@@ -77,6 +77,9 @@ proof fn no_factor_of_tracks(
   require factor >= 2, revisit % factor == 0, groups % factor != 0
   claim groups * orbits % factor != 0
 
+  // This lemma holds of any pair in lowest terms, and not just a cycle's. `factor` and `orbits` are
+  // one, since `factor` divides the days. So `factor` can't divide `groups % factor * orbits`. But
+  // it would if it divided `groups * orbits`, and the last argument would be the quotient.
   cycles.no_early_return(
     factor,
     orbits,
@@ -93,7 +96,12 @@ pub fn most_tracks(pace: F64, max_days: Count, satellites: Satellites) -> F64 {
 
 // The satellites make up groups that share their tracks, and each group flies the cycle's orbits.
 // The three lemmas below take that through the rounding.
-pub proof fn has_at_most(cycle: Cycle, satellites: Satellites, max_days: Count, pace: F64) {
+pub proof fn tracks_never_exceed_most(
+  cycle: Cycle,
+  satellites: Satellites,
+  max_days: Count,
+  pace: F64,
+) {
   require cycles.revisit(cycle.days, satellites) <= max_days, cycle.orbits_per_day() <= pace
   claim F64(Fleet.of(cycle, satellites).tracks) <= most_tracks(pace, max_days, satellites)
 
@@ -130,6 +138,10 @@ proof fn quotient_rounds(tracks: F64, groups: F64, orbits: F64, days: F64, most_
 }
 
 // How many places behind a strip's satellite is the one that flies it in the next round.
+//
+// Each pass is made by the satellite that's one place behind the last pass's, and a round has a
+// pass for each track. So the strip's next satellite is `tracks` places behind. They're in a ring,
+// so only the remainder counts. `strips.is_handed_on` proves it.
 pub fn Fleet.handover(self) -> Int {
   claim 0 <= result < @satellites
 

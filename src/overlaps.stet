@@ -10,6 +10,10 @@ pub fn shows_at_least(overlap: F64, least: F64) -> Bool {
   claim if result { overlap >= needed_to_show(least) }
 
   shown = figure(overlap).to_float() else panic("not an overlap")
+
+  // This can't happen, since `to_fixed` rounds to the nearest tenth, but the prover doesn't know
+  // that. The claim above rests on this check, and so does the proof that `sizing` passes over no
+  // fleet that would show the overlap.
   if shown >= least and not (overlap >= needed_to_show(least)) { panic("it was rounded too far") }
   shown >= least
 }

@@ -62,11 +62,14 @@ fn Planet.fastest_drift(self, altitude: F64) -> F64 {
   @bulge_effect(altitude) * @mean_motion(altitude)
 }
 
+const min_magnitude = 1e-100
+pub const max_magnitude = 1e100
+
 // Whether the planet's numbers, from this altitude up, are far enough from the ends of a float's
 // range that nothing made from them overflows or loses its digits.
 pub fn Planet.is_computable(self, altitude: F64) -> Bool {
   [altitude, @gm, @radius, @sun_rate(), @ground_rate().abs(), @fastest_drift(altitude)].all(
-    size => 1e-100 <= size <= 1e100
+    size => min_magnitude <= size <= max_magnitude
   )
 }
 

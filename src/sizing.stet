@@ -6,7 +6,7 @@ import ./cycles { Cycle, Satellites }
 import ./design { Orbit, has_overlap, plain_orbit, shows_enough, solve }
 import ./fleets { Fleet }
 import ./overlaps
-import ./planets { Positive }
+import ./planets { Positive, max_magnitude }
 import ./searches { Request, Search, is_in_range, is_searchable }
 
 part proofs/sizing
@@ -45,7 +45,7 @@ pub fn fewest_satellites(request: Request) -> Satellites? {
 }
 
 fn has_orbit_that_will_do(search: Search) -> Bool {
-  proved require search.request.planet.radius <= 1e100
+  proved require search.request.planet.radius <= max_magnitude
   claim result == any cycle: Cycle {
     is_full(search.request, search.request.satellites, search.ceiling, cycle)
   }

@@ -1,7 +1,7 @@
 // Takes two facts about an orbit's strips through the rounding of floats.
 part of design
 
-proof fn doubles(half: F64, most: F64) {
+proof fn doubling_keeps_order(half: F64, most: F64) {
   claim if half <= most and half + half >= 0.0 { half + half <= most + most }
 
   if half <= most and half + half >= 0.0 { prove half + half <= half + most }
