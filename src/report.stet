@@ -34,57 +34,57 @@ fn fleet_line(satellites: Satellites) -> Text {
 
 // One row for each orbit. `pixel_angle` is what one pixel takes in, in microradians.
 pub fn ranking(request: Request, orbits: [Orbit], pixel_angle: F64?) -> Text {
-  var rows: List<List<Text>> = [
-    ["Rank", "Cycle", "Altitude", "Tilt", "Swath", "Spacing", "Overlap", "Coverage", "Pixel"],
-    [
-      "",
-      "orbits/days",
-      "km",
-      "deg",
-      "km",
-      "km",
-      "km",
-      "",
-      if pixel_angle is none { "relative" } else { "m" },
-    ],
-  ]
+  require not orbits.is_empty()
+
+  // Every orbit has the same columns, so the first one's will do for the headings.
+  var headings = List<Text>(), units = List<Text>()
+  for_each_column(request, 1, orbits[0], pixel_angle, (heading, unit, _) => {
+    headings.push(heading)
+    units.push(unit)
+  })
+
+  column_count = headings.size
+  var rows: List<List<Text>> = [headings, units]
   for index, orbit in orbits {
-    rows.push([
-      "{index + 1}",
-      "{orbit.cycle}",
-      orbit.altitude.to_fixed(2),
-      orbit.tilt.to_degrees().to_fixed(3),
-      orbit.swath.to_fixed(1),
-      orbit.spacing.to_fixed(1),
-      overlaps.figure(orbit.overlap()),
-      "{coverage.percent(orbit.coverage)} {coverage.label(orbit.coverage)}",
-      pixel_size(orbit.altitude, request.lowest, pixel_angle),
-    ])
+    var row = List<Text>()
+    row.reserve(column_count)
+    for_each_column(request, index + 1, orbit, pixel_angle, (_, _, cell) => row.push(cell))
+    rows.push(row)
   }
 
+  unicode.format_table(rows, List.filled(column_count, unicode.Align.right))
+}
+
+// Gives each column's heading, its unit and this orbit's cell, from left to right.
+fn for_each_column(
+  request: Request,
+  rank: Int,
+  orbit: Orbit,
+  pixel_angle: F64?,
+  column: fn(Str, Str, take Text),
+) {
+  column("Rank", "", "{rank}")
+  column("Cycle", "orbits/days", "{orbit.cycle}")
   if request.satellites > 1 {
-    insert_fleet_cells(edit rows[0], "Revisit", "Tracks")
-    insert_fleet_cells(edit rows[1], "days", "")
-    for index, orbit in orbits {
-      fleet = Fleet.of(orbit.cycle, request.satellites)
-      insert_fleet_cells(edit rows[index + 2], "{fleet.revisit}", "{fleet.tracks}")
-    }
+    fleet = Fleet.of(orbit.cycle, request.satellites)
+    column("Revisit", "days", "{fleet.revisit}")
+    column("Tracks", "", "{fleet.tracks}")
   }
 
-  unicode.format_table(rows, [unicode.Align.right; 11])
-}
+  column("Altitude", "km", orbit.altitude.to_fixed(2))
+  column("Tilt", "deg", orbit.tilt.to_degrees().to_fixed(3))
+  column("Swath", "km", orbit.swath.to_fixed(1))
+  column("Spacing", "km", orbit.spacing.to_fixed(1))
+  column("Overlap", "km", overlaps.figure(orbit.overlap()))
+  column("Coverage", "", "{coverage.percent(orbit.coverage)} {coverage.label(orbit.coverage)}")
 
-// They go after the rank and the cycle.
-fn insert_fleet_cells(edit row: List<Text>, take revisit: Text, take tracks: Text) {
-  row.insert(2, revisit)
-  row.insert(3, tracks)
-}
-
-// The ground under one pixel, straight down. Without the pixel's angle, that's only known as a
-// multiple of what it would be at the lowest altitude allowed.
-fn pixel_size(altitude: F64, lowest: F64, pixel_angle: F64?) -> Text {
-  size = if pixel_angle is some(angle) { altitude * angle / 1000.0 } else { altitude / lowest }
-  size.to_fixed(3)
+  // This is the ground under one pixel, straight down. Without the pixel's angle, that's only known
+  // as a multiple of what it would be at the lowest altitude allowed.
+  if pixel_angle is some(angle) {
+    column("Pixel", "m", (orbit.altitude * angle / 1000.0).to_fixed(3))
+  } else {
+    column("Pixel", "relative", (orbit.altitude / request.lowest).to_fixed(3))
+  }
 }
 
 // Shows the first round's strips side by side, and then in the order flown. Strips, days and
